@@ -1,0 +1,33 @@
+// These are all the singular values, so nothing is unseen.
+fn count(sample_count: Size, values: List<F64>, noise: F64? = none) -> Size {
+  Strengths.new(sample_count, values, math.dot(values, values)).count_poles(noise)
+}
+
+test "the count ends at the last drop to the noise" {
+  expect count(12, [900.0, 90.0, 1.2, 1.1, 1.0, 0.9]) == 2
+  expect count(12, [90.0, 90.0, 90.0, 90.0, 0.1, 0.1]) == 4
+  expect count(12, [1.5, 1.3, 1.2, 1.1, 1.0, 0.9]) == 0
+}
+
+test "a last value that's small by chance doesn't turn the noise into poles" {
+  expect count(11, [900.0, 1.3, 1.2, 1.1, 1.0, 0.001]) == 1
+}
+
+test "rounding errors and zeros aren't poles" {
+  expect count(8, [1.0, 1e-15, 0.0, 0.0]) == 1
+  expect count(8, [0.0, 0.0, 0.0, 0.0], each(none, 0.0)) == 0
+}
+
+test "a known noise level decides, and lets every sample be used" {
+  expect count(4, [5.0, 3.0]) == 0
+  expect count(4, [5.0, 3.0], 0.0) == 2
+  expect count(4, [5.0, 3.0], 0.7) == 1
+  expect count(5, [5.0, 3.0, 2.0], 0.0) == 2
+}
+
+test "more values are needed only if poles could hide among them" {
+  flat = List.filled(4, 10.0)
+  expect Strengths.new(100, flat, 900.0).count_poles(none) == 0
+  expect Strengths.new(100, flat, 900.0).count_poles_at_most(none, 20) > 4
+  expect Strengths.new(100, flat, 4000.0).count_poles_at_most(none, 20) == 0
+}
