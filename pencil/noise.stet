@@ -6,6 +6,9 @@ import math
 // Roughly the chance that one test takes noise for a pole.
 const false_alarm_chance = 1e-4
 
+// A bound on the relative error of a sum of squares.
+const energy_error = 1e-12
+
 // What's known of the matrix's singular values.
 pub data Strengths {
   sample_count: Size,
@@ -13,20 +16,9 @@ pub data Strengths {
   // The largest ones, from the top down.
   values: List<F64>,
 
-  // The sum of the squares of the rest.
-  unseen_energy: F64,
-}
-
-// `energy` is the sum of the squares of all the singular values, including the given ones.
-pub fn Strengths.new(sample_count: Size, take values: List<F64>, energy: F64) -> Strengths {
-  require values.size > 0
-
-  // The difference is lost in rounding if the noise is faint, and then the smallest value that was
-  // seen gives the better bound.
-  by_difference = energy * (1.0 + 1e-12) - math.dot(values, values)
-  by_smallest = F64((sample_count + 1) / 2 - values.size) * values[values.size - 1].powi(2)
-  Strengths { sample_count, values, unseen_energy: min(by_difference, by_smallest) }
-}
+  // The sum of the squares of all of them, including those that weren't worked out.
+  energy: F64,
+} where values.size > 0
 
 // Returns the most poles that the values support. `noise` is its standard deviation, if known.
 //
@@ -36,54 +28,58 @@ pub fn Strengths.count_poles(self, noise: F64?) -> Size {
   claim 2 * result <= @sample_count
   claim result <= @values.size
 
-  for count in reverse 1..min(@values.size, @sample_count / 2) + 1 {
-    if @stands_out(count, noise) { return count }
+  // The difference is lost in rounding if the noise is faint, and then the smallest value gives the
+  // better bound.
+  unseen_energy = min(
+    @energy * (1.0 + energy_error) - math.dot(@values, @values),
+    F64(@value_count() - @values.size) * @smallest().powi(2),
+  )
+
+  for last in reverse 0..min(@values.size, @sample_count / 2) {
+    weaker = @values[last + 1..]
+    weaker_energy = math.dot(weaker, weaker) + unseen_energy
+    if @stands_out(@values[last], last + 1, weaker_energy, noise) { return last + 1 }
   }
 
   0
 }
 
-// Returns the count if the next values, up to `depth` in all, were as large as they could be. If
-// that's no higher, there's no need to work them out.
-pub fn Strengths.count_poles_at_most(self, noise: F64?, depth: Size) -> Size {
-  require 0 < @values.size <= depth
+// Whether working out more values, up to `depth` in all, could show more poles. At best, each of
+// them is as large as the smallest so far, and leaves that much less for the noise.
+pub fn Strengths.could_hide_poles(self, noise: F64?, depth: Size) -> Bool {
+  var weaker_energy = @energy * (1.0 - energy_error) - math.dot(@values, @values)
+  for last in @values.size..min(depth, @sample_count / 2) {
+    weaker_energy -= @smallest().powi(2)
+    if @stands_out(@smallest(), last + 1, max(0.0, weaker_energy), noise) { return true }
+  }
 
-  smallest = @values[@values.size - 1]
-  var values = copy @values
-  values.grow_to(depth, smallest)
-  unseen_energy = max(0.0, @unseen_energy - F64(depth - @values.size) * smallest * smallest)
-  Strengths { sample_count: @sample_count, values, unseen_energy }.count_poles(noise)
+  false
 }
 
-// Whether the weakest of this many poles stands above the noise.
-fn Strengths.stands_out(self, count: Int, noise: F64?) -> Bool {
-  require 1 <= count <= @values.size
+fn Strengths.value_count(self) -> Size { (@sample_count + 1) / 2 }
 
-  value = @values[count - 1]
-  value > @rounding_floor() and value * value > @noise_ceiling(count, noise)
+fn Strengths.smallest(self) -> F64 { @values[@values.size - 1] }
+
+// Whether a value stands above the noise, if it's the weakest of `count` poles.
+fn Strengths.stands_out(self, value: F64, count: Size, weaker_energy: F64, noise: F64?) -> Bool {
+  value > @rounding_floor() and value * value > @noise_ceiling(count, weaker_energy, noise)
 }
 
 // Rounding grows along a record, as the angle that's given to a sine does.
 fn Strengths.rounding_floor(self) -> F64 {
-  require @values.size > 0
-
   @values[0] * F64.epsilon() * (1000.0 + 4.0 * F64(@sample_count))
 }
 
 // Returns the squared singular value that noise alone is unlikely to reach.
-fn Strengths.noise_ceiling(self, count: Int, noise: F64?) -> F64 {
-  require 1 <= count <= @values.size
-
+fn Strengths.noise_ceiling(self, count: Size, weaker_energy: F64, noise: F64?) -> F64 {
   if noise is some(deviation) {
     return deviation * deviation * F64(@sample_count / 2 + 1) * @peak_to_mean(F64.infinity())
   }
 
   // The weaker values are taken as the noise. If there are none, nothing tells it from the signal.
-  weaker = @values[count..]
-  weaker_count = (@sample_count + 1) / 2 - count
+  weaker_count = @value_count() - count
   if weaker_count <= 0 { return F64.infinity() }
-  mean = (math.dot(weaker, weaker) + @unseen_energy) / F64(weaker_count)
-  mean * @peak_to_mean(F64(@sample_count - 2 * count))
+  weaker_energy / F64(weaker_count) * @peak_to_mean(F64(@sample_count - 2 * count))
 }
 
 // How far white noise's largest squared singular value can be above the mean of the others. That

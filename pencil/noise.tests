@@ -1,6 +1,6 @@
 // These are all the singular values, so nothing is unseen.
 fn count(sample_count: Size, values: List<F64>, noise: F64? = none) -> Size {
-  Strengths.new(sample_count, values, math.dot(values, values)).count_poles(noise)
+  Strengths { sample_count, values, energy: math.dot(values, values) }.count_poles(noise)
 }
 
 test "the count ends at the last drop to the noise" {
@@ -26,8 +26,8 @@ test "a known noise level decides, and lets every sample be used" {
 }
 
 test "more values are needed only if poles could hide among them" {
-  flat = List.filled(4, 10.0)
-  expect Strengths.new(100, flat, 900.0).count_poles(none) == 0
-  expect Strengths.new(100, flat, 900.0).count_poles_at_most(none, 20) > 4
-  expect Strengths.new(100, flat, 4000.0).count_poles_at_most(none, 20) == 0
+  flat = Strengths { sample_count: 100, values: List.filled(4, 10.0), energy: 900.0 }
+  expect flat.count_poles(none) == 0
+  expect flat.could_hide_poles(none, each(20, 50))
+  expect not Strengths { ..flat, energy: 4000.0 }.could_hide_poles(none, 20)
 }

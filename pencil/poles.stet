@@ -1,0 +1,62 @@
+// The matrix pencil method. A signal is taken to be a sum of terms c * z^n, whose ratios z are its
+// poles.
+
+import ../numeric/complex { Complex, Scalar }
+import ../numeric/eigen
+import ../numeric/linear { LeastSquares, Singular }
+import ./hankel { Hankel }
+import ./noise { Strengths }
+
+pub const default_limit = 64
+
+// Most signals need only this many singular values.
+const first_block = 16
+
+// The last few vectors of a block converge slowly, so they're only used to measure the noise.
+const margin = 4
+
+pub data Found {
+  poles: List<Complex>,
+
+  // More poles than the limit stood above the noise.
+  has_more: Bool,
+}
+
+// Returns the strongest poles, up to the limit. `noise` is its standard deviation, if known.
+pub fn find<T: Scalar>(samples: [T], noise: F64?, limit: Size) -> Found {
+  require samples.size > 0
+
+  claim if succeeds {
+    2 * result.poles.size <= samples.size and result.poles.size <= limit
+  }
+
+  hankel = Hankel<T>.new(samples)
+
+  // A low limit mustn't hide the drop to the noise, or the poles that it allows would be lost too.
+  depth = min(hankel.columns, max(limit, default_limit) + 2 * margin)
+  var block = min(depth, first_block)
+  loop {
+    decreases depth - block
+
+    strongest = hankel.strongest(block)
+    values = strongest.map(one => one.value)
+    strengths = Strengths { sample_count: samples.size, values, energy: hankel.energy }
+    count = strengths.count_poles(noise)
+    is_enough = count <= block - margin and not strengths.could_hide_poles(noise, depth)
+    if is_enough or block >= depth {
+      return Found { poles: solve_pencil(strongest[..min(count, limit)]), has_more: count > limit }
+    }
+
+    block = min(depth, 3 * block)
+  }
+}
+
+// The vectors span the sequences z^n. Moving on by one sample multiplies each of those by its z, so
+// the poles are the eigenvalues of the matrix that moves the vectors on.
+fn solve_pencil<T: Scalar>(signal: [Singular<T>]) -> List<Complex> {
+  claim if succeeds { result.size == signal.size }
+
+  earlier = LeastSquares<T>.new(signal.map(one => copy one.vector[..one.vector.size - 1]))
+  shift = signal.map(one => earlier.solve(one.vector[1..]))
+  eigen.eigenvalues(shift.map(column => column.map(x => x.to_complex())))
+}
