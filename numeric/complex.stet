@@ -9,6 +9,13 @@ pub fn Complex.polar(length: F64, angle: F64) -> Complex {
   Complex { re: length * angle.cos(), im: length * angle.sin() }
 }
 
+pub fn Complex.is_finite(self) -> Bool { @re.is_finite() and @im.is_finite() }
+
+pub fn Complex.is_zero(self) -> Bool { @re == 0.0 and @im == 0.0 }
+
+// Multiplies by 2^n.
+pub fn Complex.ldexp(self, n: Int) -> Complex { Complex { re: @re.ldexp(n), im: @im.ldexp(n) } }
+
 pub fn Complex.abs(self) -> F64 { @re.hypot(@im) }
 
 // In radians, from -pi to pi.

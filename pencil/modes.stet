@@ -1,0 +1,57 @@
+// Turns poles into modes, and fits each mode's size and phase to the samples.
+
+import ../numeric/complex { Complex, Scalar }
+import ../numeric/linear { LeastSquares }
+
+// Less growth than this in one sample is only the rounding of a steady pole.
+const steady_below = 1e-12
+
+// The sequence exp(growth * n) * exp(i * turn * n), where n counts samples.
+pub data Mode { growth: F64, turn: F64 }
+
+pub fn Mode.of(pole: Complex) -> Mode {
+  // A pole at 0 is a single spike, which decays infinitely fast. A pole at epsilon gives the same
+  // samples to within rounding, at a finite rate.
+  growth = max(pole.abs(), F64.epsilon()).ln()
+  Mode { growth: if growth.abs() < steady_below { 0.0 } else { growth }, turn: pole.angle() }
+}
+
+// The logarithm of the mode's largest value in a record of this size.
+fn Mode.log_peak(self, size: Size) -> F64 { max(0.0, @growth * F64(size - 1)) }
+
+// Returns the mode's samples, scaled to a peak of 1 so that growth can't overflow, times a weight.
+fn Mode.samples<T: Scalar>(self, weight: Complex, size: Size) -> List<T> {
+  log_peak = @log_peak(size)
+  List.filled_by(size, n => {
+    T.from_complex(weight * Complex.polar((@growth * F64(n) - log_peak).exp(), @turn * F64(n)))
+  })
+}
+
+// A mode with its amplitude and phase at the first sample. The amplitude is kept as a logarithm,
+// since it may not fit in a float until the samples' scale is put back.
+pub data Component { mode: Mode, log_amplitude: F64, phase: F64, strength: F64 }
+
+// Fits all the modes together by least squares, and returns them from the strongest down. A mode
+// that adds nothing to the others is left out.
+pub fn fit<T: Scalar>(modes: [Mode], samples: [T]) -> List<Component> {
+  claim result.size <= modes.size
+
+  size = samples.size
+  columns = modes.map(mode => mode.samples<T>(Complex(1.0), size))
+  weights = LeastSquares<T>.new(columns).solve(samples)
+
+  var components = List<Component>()
+  for k, mode in modes {
+    weight = weights[k].to_complex()
+    if weight.abs() == 0.0 { continue }
+    components.push(Component {
+      mode,
+      log_amplitude: weight.abs().ln() - mode.log_peak(size),
+      phase: weight.angle(),
+      strength: linear.length(mode.samples<T>(weight, size)),
+    })
+  }
+
+  components.sort_by(component => -component.strength)
+  components
+}

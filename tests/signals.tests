@@ -1,0 +1,42 @@
+// Makes signals from the README's formula, with none of the package's arithmetic.
+
+import math { tau }
+import tones { Complex, Tone }
+
+pub data Wave {
+  frequency: F64 = 0.0,
+  decay_rate: F64 = 0.0,
+  amplitude: F64 = 1.0,
+  phase: F64 = 0.0,
+}
+
+pub fn complex_samples(waves: [Wave], size: Size, interval: F64) -> List<Complex> {
+  List.filled_by(size, n => {
+    time = F64(n) * interval
+    var re = 0.0, im = 0.0
+    for wave in waves {
+      envelope = wave.amplitude * (-wave.decay_rate * time).exp()
+      re += envelope * (tau * wave.frequency * time + wave.phase).cos()
+      im += envelope * (tau * wave.frequency * time + wave.phase).sin()
+    }
+
+    Complex { re, im }
+  })
+}
+
+// Whether the tones are these waves, in this order. The amplitude's tolerance is relative.
+pub fn are_near(found: [Tone], waves: [Wave], tolerance: F64) -> Bool {
+  if found.size != waves.size { return false }
+  for k, wave in waves {
+    if not is_near(found[k], wave, tolerance) { return false }
+  }
+
+  true
+}
+
+pub fn is_near(tone: Tone, wave: Wave, tolerance: F64) -> Bool {
+  tone.frequency.is_near(wave.frequency, tolerance)
+    and tone.decay_rate.is_near(wave.decay_rate, tolerance)
+    and (tone.amplitude / wave.amplitude).is_near(1.0, tolerance)
+    and ((tone.phase - wave.phase) / 2.0).sin().abs() <= tolerance / 2.0
+}
