@@ -63,6 +63,13 @@ Problem is Shown {
   }
 }
 
+// Finds the tones in real samples that are `interval` apart. Frequencies run from 0, for a plain
+// exponential, to half of the sampling rate.
+pub fn analyze(samples: [F64], interval: F64, options: Options = Options {}) -> Analysis
+    fails Problem {
+  analyze_any(samples, interval, options)
+}
+
 // Finds the tones in complex samples, such as a receiver's I and Q, that are `interval` apart.
 // Frequencies may be negative.
 pub fn analyze_complex(samples: [Complex], interval: F64, options: Options = Options {}) -> Analysis
@@ -83,7 +90,13 @@ fn analyze_any<T: Scalar>(samples: [T], interval: F64, options: Options) -> Anal
   noise = options.noise.map(deviation => deviation.ldexp(-exponent))
 
   found = poles.find(scaled, noise, options.max_poles) catch _ { fail :no_convergence }
-  components = modes.fit(found.poles.map(pole => Mode.of(pole)), scaled)
+  shapes = if T.is_real() {
+    modes.merge_mirrors(found.poles)
+  } else {
+    found.poles.map(pole => Mode.of(pole))
+  }
+
+  components = modes.fit(shapes, scaled)
   tones = components.map(component => Tone.of(component, interval, exponent))
   Analysis { tones, has_more: found.has_more }
 }

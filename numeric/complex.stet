@@ -37,6 +37,7 @@ pub fn Complex.over(self, other: Complex) -> Complex {
 pub fn Complex.sqrt(self) -> Complex { Complex.polar(@abs().sqrt(), @angle() / 2.0) }
 
 pub trait Scalar: Float {
+  is_real() -> Bool
   to_complex(self) -> Complex
 
   // A real number keeps only the real part.
@@ -44,11 +45,13 @@ pub trait Scalar: Float {
 }
 
 F64 is Scalar {
+  fn is_real() -> Bool { true }
   fn to_complex(self) -> Complex { Complex { re: self, im: 0.0 } }
   fn from_complex(z: Complex) -> F64 { z.re }
 }
 
 pub Complex is Scalar {
+  fn is_real() -> Bool { false }
   fn to_complex(self) -> Complex { self }
   fn from_complex(z: Complex) -> Complex { z }
 }

@@ -7,13 +7,39 @@ import ../numeric/linear { LeastSquares }
 const steady_below = 1e-12
 
 // The sequence exp(growth * n) * exp(i * turn * n), where n counts samples.
-pub data Mode { growth: F64, turn: F64 }
+pub data Mode {
+  growth: F64,
+  turn: F64,
+
+  // It stands for a pole of a real signal and that pole's mirror image.
+  is_pair: Bool = false,
+}
 
 pub fn Mode.of(pole: Complex) -> Mode {
   // A pole at 0 is a single spike, which decays infinitely fast. A pole at epsilon gives the same
   // samples to within rounding, at a finite rate.
   growth = max(pole.abs(), F64.epsilon()).ln()
   Mode { growth: if growth.abs() < steady_below { 0.0 } else { growth }, turn: pole.angle() }
+}
+
+// Returns the modes of a real signal, whose poles are either real or in conjugate pairs. Rounding
+// blurs both, so a pole is real if it's nearer to its own mirror image than any other pole is.
+pub fn merge_mirrors(poles: [Complex]) -> List<Mode> {
+  claim result.size <= poles.size
+
+  var left = copy poles, merged = List<Mode>()
+  while left.pop() is some(pole) {
+    mirror = pole.conj()
+    nearest = left.find_min_by(other => (other - mirror).abs())
+    if nearest is some(k) and (left[k] - mirror).abs() < (pole - mirror).abs() {
+      mode = Mode.of((left.swap_remove(k) + mirror) / 2.0)
+      merged.push(Mode { growth: mode.growth, turn: mode.turn.abs(), is_pair: true })
+    } else {
+      merged.push(Mode.of(Complex(pole.re)))
+    }
+  }
+
+  merged
 }
 
 // The logarithm of the mode's largest value in a record of this size.
@@ -37,12 +63,23 @@ pub fn fit<T: Scalar>(modes: [Mode], samples: [T]) -> List<Component> {
   claim result.size <= modes.size
 
   size = samples.size
-  columns = modes.map(mode => mode.samples<T>(Complex(1.0), size))
+  var columns = List<List<T>>()
+  for mode in modes {
+    columns.push(mode.samples<T>(Complex(1.0), size))
+
+    // Real samples have real weights, so an oscillation needs a sine beside its cosine.
+    if mode.is_pair {
+      columns.push(mode.samples<T>(Complex { re: 0.0, im: 1.0 }, size))
+    }
+  }
+
   weights = LeastSquares<T>.new(columns).solve(samples)
 
-  var components = List<Component>()
-  for k, mode in modes {
-    weight = weights[k].to_complex()
+  var components = List<Component>(), column = 0
+  for mode in modes {
+    var weight = weights[column].to_complex()
+    if mode.is_pair { weight.im = weights[column + 1].real() }
+    column += if mode.is_pair { 2 } else { 1 }
     if weight.abs() == 0.0 { continue }
     components.push(Component {
       mode,

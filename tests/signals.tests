@@ -1,6 +1,7 @@
 // Makes signals from the README's formula, with none of the package's arithmetic.
 
 import math { tau }
+import random
 import tones { Complex, Tone }
 
 pub data Wave {
@@ -22,6 +23,15 @@ pub fn complex_samples(waves: [Wave], size: Size, interval: F64) -> List<Complex
 
     Complex { re, im }
   })
+}
+
+pub fn real_samples(waves: [Wave], size: Size, interval: F64) -> List<F64> {
+  complex_samples(waves, size, interval).map(z => z.re)
+}
+
+pub fn with_noise(samples: [F64], deviation: F64, seed: Int) -> List<F64> {
+  var rng = random.new(seed)
+  samples.map(x => x + deviation * rng.normal())
 }
 
 // Whether the tones are these waves, in this order. The amplitude's tolerance is relative.
