@@ -5,6 +5,7 @@ pub module
 
 import math { tau }
 import ./numeric/complex { Scalar }
+import ./numeric/scale { normalize, root_mean_square }
 import ./pencil/modes { Component, Mode }
 import ./pencil/poles
 
@@ -33,7 +34,19 @@ pub type Tone {
 
 pub Tone is Equal
 
+// The tone's value at a time that's counted from the first sample.
+pub fn Tone.value_at(self, time: F64) -> F64 { @complex_value_at(time).re }
+
+pub fn Tone.complex_value_at(self, time: F64) -> Complex {
+  // The exponential alone could overflow where its product with the amplitude doesn't.
+  envelope = (@amplitude.ln() - @decay_rate * time).exp()
+  Complex.polar(envelope, tau * (@frequency * time) + @phase)
+}
+
 pub data Options {
+  // How many of the last samples to keep for the check. By default it's a tenth, rounded up.
+  held_back: Size? = none,
+
   // The standard deviation of the noise, in the samples' units. By default it's estimated.
   noise: F64? = none,
 
@@ -47,9 +60,42 @@ pub data Analysis {
 
   // More than `max_poles` poles stood above the noise, so the weakest were left out.
   has_more: Bool,
+
+  // The root mean square of what the tones leave unexplained in the samples that were fitted.
+  fit_error: F64,
+
+  // This is none if no samples were held back.
+  check: Check?,
 }
 
-pub type Problem = bad_interval | bad_noise | bad_sample(Int) | out_of_range | no_convergence
+// How well the tones predict the samples that were held back.
+pub data Check {
+  held_back: Size,
+
+  // The root mean square of the prediction's errors. It's near `fit_error` if the tones are right,
+  // and infinite if the prediction overflows.
+  error: F64,
+
+  // The root mean square of those samples, which is the error that predicting zeros would have.
+  signal: F64,
+}
+
+// The sum of the tones at a time that's counted from the first sample.
+pub fn Analysis.value_at(self, time: F64) -> F64 { @complex_value_at(time).re }
+
+pub fn Analysis.complex_value_at(self, time: F64) -> Complex { sum_at(@tones, time) }
+
+fn sum_at(tones: [Tone], time: F64) -> Complex {
+  math.sum_of(tones, tone => tone.complex_value_at(time))
+}
+
+pub type Problem =
+  | bad_interval
+  | bad_noise
+  | bad_sample(Int)
+  | too_many_held_back
+  | out_of_range
+  | no_convergence
 
 Problem is Shown {
   fn text(self) -> Text {
@@ -57,6 +103,7 @@ Problem is Shown {
       :bad_interval => "the interval has to be finite and above 0"
       :bad_noise => "the noise level has to be finite and not negative"
       :bad_sample(index) => "the sample at index {index} isn't finite"
+      :too_many_held_back => "more samples are to be held back than there are"
       :out_of_range => "a tone's numbers are too large for a float: use other units"
       :no_convergence => "the solver didn't converge"
     }
@@ -82,11 +129,30 @@ fn analyze_any<T: Scalar>(samples: [T], interval: F64, options: Options) -> Anal
   if options.noise is some(noise) and not (noise.is_finite() and noise >= 0.0) { fail :bad_noise }
   if samples.find_where(x => not x.to_complex().is_finite()) is some(i) { fail :bad_sample(i) }
 
-  if samples.all(x => x.to_complex().is_zero()) { return Analysis { tones: [], has_more: false } }
+  held_back = options.held_back else samples.size.ceil_div(10)
+  if held_back > samples.size { fail :too_many_held_back }
 
-  // The solver squares the samples, so they're scaled to about 1. A power of two loses no digits.
-  (_, exponent) = largest_part(samples).frexp()
-  scaled = samples.map(x => T.from_complex(x.to_complex().ldexp(-exponent)))
+  fitted = samples.size - held_back
+  (tones, has_more) = find_tones(samples[..fitted], interval, options)
+  errors =
+    List.filled_by(samples.size, n => samples[n] - T.from_complex(sum_at(tones, F64(n) * interval)))
+  check = Check {
+    held_back,
+    error: root_mean_square(errors[fitted..]),
+    signal: root_mean_square(samples[fitted..]),
+  }
+
+  fit_error = root_mean_square(errors[..fitted])
+  Analysis { tones, has_more, fit_error, check: if held_back > 0 { check } else { none } }
+}
+
+// Returns the tones, and whether there were more poles than the options allow.
+fn find_tones<T: Scalar>(samples: [T], interval: F64, options: Options) -> (List<Tone>, Bool)
+    fails Problem {
+  if samples.all(x => x.to_complex().is_zero()) { return ([], false) }
+
+  // The solver squares the samples, which could overflow or underflow at their own scale.
+  (scaled, exponent) = normalize(samples)
   noise = options.noise.map(deviation => deviation.ldexp(-exponent))
 
   found = poles.find(scaled, noise, options.max_poles) catch _ { fail :no_convergence }
@@ -97,17 +163,7 @@ fn analyze_any<T: Scalar>(samples: [T], interval: F64, options: Options) -> Anal
   }
 
   components = modes.fit(shapes, scaled)
-  tones = components.map(component => Tone.of(component, interval, exponent))
-  Analysis { tones, has_more: found.has_more }
-}
-
-fn largest_part<T: Scalar>(samples: [T]) -> F64 {
-  var largest = 0.0
-  for x in samples {
-    largest = max(largest, max(x.to_complex().re.abs(), x.to_complex().im.abs()))
-  }
-
-  largest
+  (components.map(component => Tone.of(component, interval, exponent)), found.has_more)
 }
 
 // Puts a component in the user's units. Its samples had been divided by 2^exponent.

@@ -75,9 +75,11 @@ test "any few distinct waves are recovered" (seed: u32) {
 // A noise level of 0 makes the solver use every pole that it can.
 test "no samples give mirror images, or more unknowns than there are samples" (values: List<i8>) {
   samples = values.first_items(24).map(value => F64(value))
-  found = analyze(samples, 1.0, Options { noise: 0.0 }).tones
+  held_back = samples.size / 8
+  found = analyze(samples, 1.0, Options { noise: 0.0, held_back }).tones
   expect found.all(tone => 0.0 <= tone.frequency <= 0.5)
-  expect found.sum(tone => if 0.0 < tone.frequency < 0.5 { 4 } else { 2 }) <= samples.size
+  expect found.sum(tone => if 0.0 < tone.frequency < 0.5 { 4 } else { 2 })
+    <= samples.size - held_back
   for k, tone in found {
     expect not found[..k].any(other => {
       other.frequency == tone.frequency and other.decay_rate == tone.decay_rate

@@ -1,0 +1,27 @@
+// Keeps very large and very small numbers from overflowing or underflowing when they're squared.
+
+import ./complex { Scalar }
+import ./linear
+
+// Divides finite values by the power of two that brings the largest near 1, and returns its
+// exponent too.
+pub fn normalize<T: Scalar>(values: [T]) -> (List<T>, Int) {
+  claim result.0.size == values.size
+
+  var largest = 0.0
+  for x in values {
+    largest = max(largest, max(x.to_complex().re.abs(), x.to_complex().im.abs()))
+  }
+
+  (_, exponent) = largest.frexp()
+  (values.map(x => T.from_complex(x.to_complex().ldexp(-exponent))), exponent)
+}
+
+// It's 0 for no values, and infinite if any of them isn't finite.
+pub fn root_mean_square<T: Scalar>(values: [T]) -> F64 {
+  if values.is_empty() { return 0.0 }
+  if values.any(x => not x.to_complex().is_finite()) { return F64.infinity() }
+
+  (scaled, exponent) = normalize(values)
+  (linear.length(scaled) / F64(values.size).sqrt()).ldexp(exponent)
+}
