@@ -7,7 +7,9 @@ import math { tau }
 import ./numeric/complex { Scalar }
 import ./numeric/scale { normalize, root_mean_square }
 import ./pencil/modes { Component, Mode }
+import ./pencil/noise { Noise }
 import ./pencil/poles
+import ./pencil/rounding
 
 pub type Complex = complex.Complex
 
@@ -153,7 +155,10 @@ fn find_tones<T: Scalar>(samples: [T], interval: F64, options: Options) -> (List
 
   // The solver squares the samples, which could overflow or underflow at their own scale.
   (scaled, exponent) = normalize(samples)
-  noise = options.noise.map(deviation => deviation.ldexp(-exponent))
+  noise: Noise = match options.noise {
+    some(deviation) => :known(deviation.ldexp(-exponent))
+    none => :at_least(rounding.noise_level(scaled))
+  }
 
   found = poles.find(scaled, noise, options.max_poles) catch _ { fail :no_convergence }
   shapes = if T.is_real() {

@@ -9,6 +9,9 @@ const false_alarm_chance = 1e-4
 // A bound on the relative error of a sum of squares.
 const energy_error = 1e-12
 
+// Both of these are standard deviations.
+pub type Noise = known(F64) | at_least(F64)
+
 // What's known of the matrix's singular values.
 pub data Strengths {
   sample_count: Size,
@@ -20,10 +23,10 @@ pub data Strengths {
   energy: F64,
 } where values.size > 0
 
-// Returns the most poles that the values support. `noise` is its standard deviation, if known.
+// Returns the most poles that the values support.
 //
 // This searches from the weak end, because several strong poles look like noise to each other.
-pub fn Strengths.count_poles(self, noise: F64?) -> Size {
+pub fn Strengths.count_poles(self, noise: Noise) -> Size {
   // Each pole brings two unknowns: itself and its weight.
   claim 2 * result <= @sample_count
   claim result <= @values.size
@@ -46,7 +49,7 @@ pub fn Strengths.count_poles(self, noise: F64?) -> Size {
 
 // Whether working out more values, up to `depth` in all, could show more poles. At best, each of
 // them is as large as the smallest so far, and leaves that much less for the noise.
-pub fn Strengths.could_hide_poles(self, noise: F64?, depth: Size) -> Bool {
+pub fn Strengths.could_hide_poles(self, noise: Noise, depth: Size) -> Bool {
   var weaker_energy = @energy * (1.0 - energy_error) - math.dot(@values, @values)
   for last in @values.size..min(depth, @sample_count / 2) {
     weaker_energy -= @smallest().powi(2)
@@ -61,7 +64,7 @@ fn Strengths.value_count(self) -> Size { (@sample_count + 1) / 2 }
 fn Strengths.smallest(self) -> F64 { @values[@values.size - 1] }
 
 // Whether a value stands above the noise, if it's the weakest of `count` poles.
-fn Strengths.stands_out(self, value: F64, count: Size, weaker_energy: F64, noise: F64?) -> Bool {
+fn Strengths.stands_out(self, value: F64, count: Size, weaker_energy: F64, noise: Noise) -> Bool {
   value > @rounding_floor() and value * value > @noise_ceiling(count, weaker_energy, noise)
 }
 
@@ -71,11 +74,18 @@ fn Strengths.rounding_floor(self) -> F64 {
 }
 
 // Returns the squared singular value that noise alone is unlikely to reach.
-fn Strengths.noise_ceiling(self, count: Size, weaker_energy: F64, noise: F64?) -> F64 {
-  if noise is some(deviation) {
-    return deviation * deviation * F64(@sample_count / 2 + 1) * @peak_to_mean(F64.infinity())
+fn Strengths.noise_ceiling(self, count: Size, weaker_energy: F64, noise: Noise) -> F64 {
+  match noise {
+    :known(deviation) => @known_ceiling(deviation)
+    :at_least(deviation) => max(@known_ceiling(deviation), @estimated_ceiling(count, weaker_energy))
   }
+}
 
+fn Strengths.known_ceiling(self, deviation: F64) -> F64 {
+  deviation * deviation * F64(@sample_count / 2 + 1) * @peak_to_mean(F64.infinity())
+}
+
+fn Strengths.estimated_ceiling(self, count: Size, weaker_energy: F64) -> F64 {
   // The weaker values are taken as the noise. If there are none, nothing tells it from the signal.
   weaker_count = @value_count() - count
   if weaker_count <= 0 { return F64.infinity() }

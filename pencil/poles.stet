@@ -5,7 +5,7 @@ import ../numeric/complex { Complex, Scalar }
 import ../numeric/eigen
 import ../numeric/linear { LeastSquares, Singular }
 import ./hankel { Hankel }
-import ./noise { Strengths }
+import ./noise { Noise, Strengths }
 
 pub const default_limit = 64
 
@@ -22,8 +22,8 @@ pub data Found {
   has_more: Bool,
 }
 
-// Returns the strongest poles, up to the limit. `noise` is its standard deviation, if known.
-pub fn find<T: Scalar>(samples: [T], noise: F64?, limit: Size) -> Found {
+// Returns the strongest poles, up to the limit.
+pub fn find<T: Scalar>(samples: [T], noise: Noise, limit: Size) -> Found {
   require samples.size > 0
 
   claim if succeeds {

@@ -1,6 +1,8 @@
 import math
 import random
 
+const unknown = Noise.at_least(0.0)
+
 fn sum_of_powers(poles: [Complex], size: Size) -> List<Complex> {
   List.filled_by(size, n => {
     math.sum_of(poles, z => Complex.polar(z.abs().powi(n), z.angle() * F64(n)))
@@ -13,24 +15,25 @@ fn are_near(found: [Complex], wanted: [Complex], tolerance: F64) -> Bool {
 
 test "three poles need seven samples, or six if there's known to be no noise" {
   poles = [Complex.polar(0.9, 1.0), Complex.polar(1.1, -2.0), Complex(0.5)]
-  expect are_near(find(sum_of_powers(poles, each(7, 8, 50)), none, 64).poles, poles, 1e-10)
-  expect are_near(find(sum_of_powers(poles, 6), 0.0, 64).poles, poles, 1e-10)
+  expect are_near(find(sum_of_powers(poles, each(7, 8, 50)), unknown, 64).poles, poles, 1e-10)
+  expect are_near(find(sum_of_powers(poles, 6), :known(0.0), 64).poles, poles, 1e-10)
 }
 
 test "poles of equal strength are all found, though they outnumber the first block" {
   poles = List.filled_by(each(13, 16, 20), k => Complex.polar(1.0, 0.3 * F64(k)))
-  expect are_near(find(sum_of_powers(poles, 61), none, 64).poles, poles, 1e-10)
+  expect are_near(find(sum_of_powers(poles, 61), unknown, 64).poles, poles, 1e-10)
 }
 
 test "the limit keeps the strongest poles, and says that there are more" {
   poles = [Complex.polar(1.0, 1.0), Complex.polar(0.7, -2.0)]
-  cut = find(sum_of_powers(poles, 40), none, 1)
+  cut = find(sum_of_powers(poles, 40), unknown, 1)
   expect cut.has_more and are_near(cut.poles, poles[..1], 0.01)
-  expect not find(sum_of_powers(poles, 40), none, 2).has_more
+  expect not find(sum_of_powers(poles, 40), unknown, 2).has_more
 }
 
 test "white noise has no poles" {
   size = each(1, 2, 3, 4, 5, 8, 9, 20, 41)
   var rng = random.new(each(0..10))
-  expect find(List.filled_by(size, _ => rng.normal()), each(none, 1.0), 64).poles.is_empty()
+  expect find(List.filled_by(size, _ => rng.normal()), each(unknown, Noise.known(1.0)), 64).poles
+    .is_empty()
 }

@@ -1,0 +1,31 @@
+// Rounding is noise that fades with the signal, so it isn't white.
+
+import tones { analyze }
+import ./signals { Wave, are_near, real_samples }
+
+test "a thermometer that settles at one reading still shows one exponential" {
+  waves = [Wave { amplitude: 20.0 }, Wave { decay_rate: each(0.3, 0.7), amplitude: 70.0 }]
+  readings = real_samples(waves, 100, 1.0).map(x => x.round_to(1))
+  expect are_near(analyze(readings, 1.0).tones, waves, 0.002)
+}
+
+test "ringing that's rounded away to zeros is still one tone" {
+  waves = [Wave { frequency: 0.155, decay_rate: each(0.2, 0.7), phase: 0.3 }]
+  readings = real_samples(waves, 100, 1.0).map(x => x.round_to(3))
+  expect are_near(analyze(readings, 1.0).tones, waves, 0.005)
+}
+
+test "the stairs in slow, coarse readings aren't tones" {
+  decay_rate = each(0.002, 0.005)
+  waves = [Wave { decay_rate, amplitude: 70.0 }, Wave { amplitude: 20.3 }]
+  analysis = analyze(real_samples(waves, 600, 1.0).map(x => x.round()), 1.0)
+  expect analysis.tones.size == 2 and analysis.fit_error.is_near(1.0 / F64(12).sqrt(), 0.005)
+
+  // The slower record lasts one time constant, which is too short to settle the two amplitudes.
+  if decay_rate == 0.005 { expect are_near(analysis.tones, waves, 0.05) }
+}
+
+test "a square wave's flat tops aren't taken for rounding" {
+  found = analyze(List.filled_by(64, n => F64(n / 4 % 2) - 0.5), 1.0).tones
+  expect found.map(tone => tone.frequency.round_to(9)) == [0.125, 0.375]
+}
