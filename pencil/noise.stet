@@ -6,6 +6,13 @@ import math
 // Roughly the chance that one test takes noise for a pole.
 const false_alarm_chance = 1e-4
 
+// Samples that were stored in single precision, or printed to six digits, have errors that fade
+// with the signal. Those make a slope of faint singular values, which isn't flat enough to measure
+// as noise. So a value that's this faint beside the largest has to be followed by a drop that's
+// this many times steeper than the slope beyond it.
+const faint_below = 1e-5
+const faint_drop = 20.0
+
 // A bound on the relative error of a sum of squares.
 const energy_error = 1e-12
 
@@ -39,6 +46,7 @@ pub fn Strengths.count_poles(self, noise: Noise) -> Size {
   )
 
   for last in reverse 0..min(@values.size, @sample_count / 2) {
+    if noise is :at_least(_) and @is_on_faint_slope(last) { continue }
     weaker = @values[last + 1..]
     weaker_energy = math.dot(weaker, weaker) + unseen_energy
     if @stands_out(@values[last], last + 1, weaker_energy, noise) { return last + 1 }
@@ -62,6 +70,19 @@ pub fn Strengths.could_hide_poles(self, noise: Noise, depth: Size) -> Bool {
 fn Strengths.value_count(self) -> Size { (@sample_count + 1) / 2 }
 
 fn Strengths.smallest(self) -> F64 { @values[@values.size - 1] }
+
+fn Strengths.is_on_faint_slope(self, index: Size) -> Bool {
+  require index < @values.size
+
+  value = @values[index]
+  (next, beyond) = (@level_at(index + 1), @level_at(index + 3))
+  value < faint_below * @values[0] and value / next < faint_drop * next / beyond
+}
+
+// The slope is taken as flat past the last value, and under the rounding floor.
+fn Strengths.level_at(self, index: Size) -> F64 {
+  max(@values.get(index) else @smallest(), @rounding_floor())
+}
 
 // Whether a value stands above the noise, if it's the weakest of `count` poles.
 fn Strengths.stands_out(self, value: F64, count: Size, weaker_energy: F64, noise: Noise) -> Bool {
