@@ -167,7 +167,7 @@ fn find_tones<T: Scalar>(samples: [T], interval: F64, options: Options) -> (List
     found.poles.map(pole => Mode.of(pole))
   }
 
-  components = modes.fit(shapes, scaled)
+  components = modes.fit(modes.split_repeats(shapes, samples.size), scaled)
   (components.map(component => Tone.of(component, interval, exponent)), found.has_more)
 }
 

@@ -6,6 +6,9 @@ import ../numeric/linear { LeastSquares }
 // Less growth than this in one sample is only the rounding of a steady pole.
 const steady_below = 1e-12
 
+// About the square root of epsilon, which balances a split's own error against its rounding.
+const split_by = 3e-8
+
 // The sequence exp(growth * n) * exp(i * turn * n), where n counts samples.
 pub data Mode {
   growth: F64,
@@ -40,6 +43,26 @@ pub fn merge_mirrors(poles: [Complex]) -> List<Mode> {
   }
 
   merged
+}
+
+// A repeated pole, as in critical damping or a ramp, stands for n * z^n. The difference of two
+// close modes can match that, but not of two equal ones. Rounding usually splits such a pole, and
+// this splits those that it left together.
+pub fn split_repeats(modes: [Mode], size: Size) -> List<Mode> {
+  claim result.size == modes.size
+
+  var split = modes.sorted_by(mode => mode.growth)
+  for k in 1..split.size {
+    // The gap is measured over the mode's life, or the record's if that's shorter.
+    gap = split_by * max(1.0 / F64(size), split[k].growth.abs())
+    for j in 0..k {
+      if (split[k].growth - split[j].growth).hypot(split[k].turn - split[j].turn) < gap / 2.0 {
+        split[k].growth = split[j].growth + gap
+      }
+    }
+  }
+
+  split
 }
 
 // The logarithm of the mode's largest value in a record of this size.

@@ -86,3 +86,10 @@ test "no samples give mirror images, or more unknowns than there are samples" (v
     })
   }
 }
+
+// At a few of these sizes, the two poles come out exactly equal.
+test "a repeated pole, as in critical damping or a ramp, is still fitted" {
+  (size, start, ratio) = (each(10..36), each(0.0, 1.0, 2.0), each(0.5, 1.0, -1.0))
+  samples = List.filled_by(size, n => (F64(n) + start) * F64(ratio).powi(n))
+  expect analyze(samples, 1.0, Options { held_back: 0 }).fit_error < 1e-5
+}
