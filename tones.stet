@@ -116,6 +116,24 @@ Problem is Shown {
 // exponential, to half of the sampling rate.
 pub fn analyze(samples: [F64], interval: F64, options: Options = Options {}) -> Analysis
     fails Problem {
+  spec is_valid =
+    is_valid_request(samples.size, interval, options) and samples.all(x => x.is_finite())
+
+  claim terminates
+  claim if is_valid { succeeds or fails :out_of_range or fails :no_convergence } else { fails }
+  claim if is_valid and samples.all(x => x == 0.0) { succeeds and result.tones.is_empty() }
+
+  // A tone's mirror image would have the opposite frequency.
+  claim if succeeds {
+    every tone in result.tones { tone.frequency >= 0.0 }
+  }
+
+  // An oscillation has four unknowns, and a plain or alternating exponential has two.
+  claim if succeeds {
+    2 * result.tones.size + 2 * result.tones.count(tone => oscillates(tone, interval))
+      <= fitted_count(samples.size, options)
+  }
+
   analyze_any(samples, interval, options)
 }
 
@@ -123,10 +141,32 @@ pub fn analyze(samples: [F64], interval: F64, options: Options = Options {}) -> 
 // Frequencies may be negative.
 pub fn analyze_complex(samples: [Complex], interval: F64, options: Options = Options {}) -> Analysis
     fails Problem {
+  spec is_valid = is_valid_request(samples.size, interval, options)
+    and samples.all(z => z.re.is_finite() and z.im.is_finite())
+
+  claim terminates
+  claim if is_valid { succeeds or fails :out_of_range or fails :no_convergence } else { fails }
+  claim if is_valid and samples.all(z => z.re == 0.0 and z.im == 0.0) {
+    succeeds and result.tones.is_empty()
+  }
+
+  // A tone has four unknowns, and a complex sample gives two numbers.
+  claim if succeeds {
+    4 * result.tones.size <= 2 * fitted_count(samples.size, options)
+  }
+
   analyze_any(samples, interval, options)
 }
 
 fn analyze_any<T: Scalar>(samples: [T], interval: F64, options: Options) -> Analysis fails Problem {
+  // The held-back samples have no say in the tones.
+  claim if succeeds {
+    identical(
+      result.tones,
+      find_tones(samples[..fitted_count(samples.size, options)], interval, options).0,
+    )
+  }
+
   if not (interval.is_finite() and interval > 0.0) { fail :bad_interval }
   if options.noise is some(noise) and not (noise.is_finite() and noise >= 0.0) { fail :bad_noise }
   if samples.find_where(x => not x.to_complex().is_finite()) is some(i) { fail :bad_sample(i) }
@@ -151,6 +191,10 @@ fn analyze_any<T: Scalar>(samples: [T], interval: F64, options: Options) -> Anal
 // Returns the tones, and whether there were more poles than the options allow.
 fn find_tones<T: Scalar>(samples: [T], interval: F64, options: Options) -> (List<Tone>, Bool)
     fails Problem {
+  claim if succeeds and T.is_real() and interval > 0.0 {
+    2 * result.0.size + 2 * result.0.count(tone => oscillates(tone, interval)) <= samples.size
+  }
+
   if samples.all(x => x.to_complex().is_zero()) { return ([], false) }
 
   // The solver squares the samples, which could overflow or underflow at their own scale.
@@ -168,11 +212,39 @@ fn find_tones<T: Scalar>(samples: [T], interval: F64, options: Options) -> (List
   }
 
   components = modes.fit(modes.split_repeats(shapes, samples.size), scaled)
-  (components.map(component => Tone.of(component, interval, exponent)), found.has_more)
+  (tones_of(components, interval, exponent), found.has_more)
+}
+
+fn tones_of(components: [Component], interval: F64, exponent: Int) -> List<Tone> fails Problem {
+  spec is_real = interval > 0.0 and components.all(one => one.mode.is_real())
+
+  claim if succeeds { result.size == components.size }
+  claim if succeeds and is_real {
+    result.all(tone => tone.frequency >= 0.0)
+      and result.count(tone => oscillates(tone, interval))
+        <= components.count(one => one.mode.is_pair)
+  }
+
+  var tones = List<Tone>()
+  for k, component in components {
+    invariant if is_real {
+      tones.all(tone => tone.frequency >= 0.0)
+        and tones.count(tone => oscillates(tone, interval))
+          <= components[..k].count(one => one.mode.is_pair)
+    }
+
+    tones.push(Tone.of(component, interval, exponent))
+  }
+
+  tones
 }
 
 // Puts a component in the user's units. Its samples had been divided by 2^exponent.
 fn Tone.of(component: Component, interval: F64, exponent: Int) -> Tone fails Problem {
+  claim if succeeds and interval > 0.0 and component.mode.is_real() {
+    result.frequency >= 0.0 and (component.mode.is_pair or not oscillates(result, interval))
+  }
+
   frequency = component.mode.turn / tau / interval
   decay_rate = 0.0 - component.mode.growth / interval  // A plain minus would give -0 if steady.
   amplitude = (component.log_amplitude + F64(exponent) * F64(2).ln()).exp()
@@ -181,4 +253,21 @@ fn Tone.of(component: Component, interval: F64, exponent: Int) -> Tone fails Pro
   if not (amplitude.is_finite() and phase.is_finite()) { fail :out_of_range }
 
   Tone { frequency, decay_rate, amplitude, phase, is_growing: decay_rate < 0.0 }
+}
+
+// The claims above are written in these terms.
+
+spec fn is_valid_request(sample_count: Int, interval: F64, options: Options) -> Bool {
+  interval.is_finite()
+    and interval > 0.0
+    and (if options.noise is some(noise) { noise.is_finite() and noise >= 0.0 })
+    and fitted_count(sample_count, options) >= 0
+}
+
+spec fn fitted_count(sample_count: Int, options: Options) -> Int {
+  if options.held_back is some(count) { sample_count - count } else { 9 * sample_count / 10 }
+}
+
+spec fn oscillates(tone: Tone, interval: F64) -> Bool {
+  tone.frequency != 0.0 and tone.frequency != 0.5 / interval
 }

@@ -1,5 +1,6 @@
 // Turns poles into modes, and fits each mode's size and phase to the samples.
 
+import math { pi }
 import ../numeric/complex { Complex, Scalar }
 import ../numeric/linear { LeastSquares }
 
@@ -18,27 +19,41 @@ pub data Mode {
   is_pair: Bool = false,
 }
 
-pub fn Mode.of(pole: Complex) -> Mode {
+// Whether the mode can be part of a real signal.
+pub spec fn Mode.is_real(self) -> Bool {
+  if @is_pair { not (@turn < 0.0) } else { @turn == 0.0 or @turn == pi }
+}
+
+pub fn Mode.of(pole: Complex) -> Mode { Mode { growth: growth_of(pole.abs()), turn: pole.angle() } }
+
+fn growth_of(ratio: F64) -> F64 {
   // A pole at 0 is a single spike, which decays infinitely fast. A pole at epsilon gives the same
   // samples to within rounding, at a finite rate.
-  growth = max(pole.abs(), F64.epsilon()).ln()
-  Mode { growth: if growth.abs() < steady_below { 0.0 } else { growth }, turn: pole.angle() }
+  growth = max(ratio, F64.epsilon()).ln()
+  if growth.abs() < steady_below { 0.0 } else { growth }
 }
 
 // Returns the modes of a real signal, whose poles are either real or in conjugate pairs. Rounding
 // blurs both, so a pole is real if it's nearer to its own mirror image than any other pole is.
 pub fn merge_mirrors(poles: [Complex]) -> List<Mode> {
-  claim result.size <= poles.size
+  // No pole is lost or used twice.
+  claim result.size + result.count(mode => mode.is_pair) == poles.size
+  claim every mode in result { mode.is_real() }
 
   var left = copy poles, merged = List<Mode>()
   while left.pop() is some(pole) {
+    invariant left.size + merged.size + merged.count(mode => mode.is_pair) == poles.size
+
     mirror = pole.conj()
     nearest = left.find_min_by(other => (other - mirror).abs())
     if nearest is some(k) and (left[k] - mirror).abs() < (pole - mirror).abs() {
-      mode = Mode.of((left.swap_remove(k) + mirror) / 2.0)
-      merged.push(Mode { growth: mode.growth, turn: mode.turn.abs(), is_pair: true })
+      mean = (left.swap_remove(k) + mirror) / 2.0
+      merged.push(Mode { growth: growth_of(mean.abs()), turn: mean.angle().abs(), is_pair: true })
     } else {
-      merged.push(Mode.of(Complex(pole.re)))
+      merged.push(Mode {
+        growth: growth_of(pole.re.abs()),
+        turn: if pole.re < 0.0 { pi } else { 0.0 },
+      })
     }
   }
 
@@ -50,6 +65,8 @@ pub fn merge_mirrors(poles: [Complex]) -> List<Mode> {
 // this splits those that it left together.
 pub fn split_repeats(modes: [Mode], size: Size) -> List<Mode> {
   claim result.size == modes.size
+  claim result.count(mode => mode.is_pair) == modes.count(mode => mode.is_pair)
+  claim if modes.all(mode => mode.is_real()) { result.all(mode => mode.is_real()) }
 
   var split = modes.sorted_by(mode => mode.growth)
   for k in 1..split.size {
@@ -84,6 +101,8 @@ pub data Component { mode: Mode, log_amplitude: F64, phase: F64, strength: F64 }
 // that adds nothing to the others is left out.
 pub fn fit<T: Scalar>(modes: [Mode], samples: [T]) -> List<Component> {
   claim result.size <= modes.size
+  claim result.count(component => component.mode.is_pair) <= modes.count(mode => mode.is_pair)
+  claim if modes.all(mode => mode.is_real()) { result.all(component => component.mode.is_real()) }
 
   size = samples.size
   var columns = List<List<T>>()
