@@ -1,0 +1,41 @@
+// What's too slow for the ordinary tests: a long record, and many short ones.
+
+import math { tau }
+import random
+import tones
+
+// The record holds only nine cycles, so a short window would see little more than noise.
+fn check_long_record(size: Size) {
+  var rng = random.new(1)
+  interval = 1.0 / F64(size)
+  samples = List.filled_by(size, n => {
+    time = F64(n) * interval
+    (-2.0 * time).exp() * (tau * 9.3 * time).cos() + 0.1 * rng.normal()
+  })
+
+  analysis = tones.analyze(samples, interval)
+  [tone] = analysis.tones else { panic("a long record gave {analysis.tones.size} tones") }
+  is_right = tone.frequency.is_near(9.3, 0.005)
+    and tone.decay_rate.is_near(2.0, 0.02)
+    and tone.amplitude.is_near(1.0, 0.01)
+    and tone.phase.is_near(0.0, 0.01)
+  if not is_right { panic("a long record gave the wrong tone") }
+}
+
+// The README says about 1 in 1,000, and this allows 2.
+fn check_false_alarms(size: Size) {
+  var rng = random.new(size), false_alarms = 0
+  for _ in 0..5000 {
+    noise = List.filled_by(size, _ => rng.normal())
+    if not tones.analyze(noise, 1.0).tones.is_empty() { false_alarms += 1 }
+  }
+
+  if false_alarms > 10 {
+    panic("{false_alarms} of 5000 noise records of size {size} had tones")
+  }
+}
+
+fn main() {
+  check_long_record(200_000)
+  for size in [4, 8, 20, 50] { check_false_alarms(size) }
+}
