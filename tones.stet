@@ -201,7 +201,7 @@ fn find_tones<T: Scalar>(samples: [T], interval: F64, options: Options) -> (List
   (scaled, exponent) = normalize(samples)
   noise: Noise = match options.noise {
     some(deviation) => :known(deviation.ldexp(-exponent))
-    none => :at_least(rounding.noise_level(scaled))
+    none => :unknown(rounding.clues(scaled))
   }
 
   found = poles.find(scaled, noise, options.max_poles) catch _ { fail :no_convergence }

@@ -16,8 +16,17 @@ const faint_drop = 20.0
 // A bound on the relative error of a sum of squares.
 const energy_error = 1e-12
 
-// Both of these are standard deviations.
-pub type Noise = known(F64) | at_least(F64)
+// A known level is a standard deviation.
+pub type Noise = known(F64) | unknown(Clues)
+
+// What the samples show of their own rounding.
+pub data Clues {
+  // A standard deviation that the noise can't be under.
+  at_least: F64 = 0.0,
+
+  // The signal fades or swells, so errors that are relative to it would too.
+  is_uneven: Bool = false,
+}
 
 // What's known of the matrix's singular values.
 pub data Strengths {
@@ -46,7 +55,7 @@ pub fn Strengths.count_poles(self, noise: Noise) -> Size {
   )
 
   for last in reverse 0..min(@values.size, @sample_count / 2) {
-    if noise is :at_least(_) and @is_on_faint_slope(last) { continue }
+    if noise is :unknown(clues) and clues.is_uneven and @is_on_faint_slope(last) { continue }
     weaker = @values[last + 1..]
     weaker_energy = math.dot(weaker, weaker) + unseen_energy
     if @stands_out(@values[last], last + 1, weaker_energy, noise) { return last + 1 }
@@ -98,7 +107,7 @@ fn Strengths.rounding_floor(self) -> F64 {
 fn Strengths.noise_ceiling(self, count: Size, weaker_energy: F64, noise: Noise) -> F64 {
   match noise {
     :known(deviation) => @known_ceiling(deviation)
-    :at_least(deviation) => max(@known_ceiling(deviation), @estimated_ceiling(count, weaker_energy))
+    :unknown(clues) => max(@known_ceiling(clues.at_least), @estimated_ceiling(count, weaker_energy))
   }
 }
 

@@ -1,5 +1,7 @@
+const unknown = Noise.unknown(Clues {})
+
 // These are all the singular values, so nothing is unseen.
-fn count(sample_count: Size, values: List<F64>, noise: Noise = :at_least(0.0)) -> Size {
+fn count(sample_count: Size, values: List<F64>, noise: Noise = unknown) -> Size {
   Strengths { sample_count, values, energy: math.dot(values, values) }.count_poles(noise)
 }
 
@@ -15,7 +17,7 @@ test "a last value that's small by chance doesn't turn the noise into poles" {
 
 test "rounding errors and zeros aren't poles" {
   expect count(8, [1.0, 1e-15, 0.0, 0.0]) == 1
-  expect count(8, [0.0, 0.0, 0.0, 0.0], each(Noise.at_least(0.0), Noise.known(0.0))) == 0
+  expect count(8, [0.0, 0.0, 0.0, 0.0], each(unknown, Noise.known(0.0))) == 0
 }
 
 test "a known noise level decides, and lets every sample be used" {
@@ -27,7 +29,7 @@ test "a known noise level decides, and lets every sample be used" {
 
 test "more values are needed only if poles could hide among them" {
   flat = Strengths { sample_count: 100, values: List.filled(4, 10.0), energy: 900.0 }
-  expect flat.count_poles(:at_least(0.0)) == 0
-  expect flat.could_hide_poles(:at_least(0.0), each(20, 50))
-  expect not Strengths { ..flat, energy: 4000.0 }.could_hide_poles(:at_least(0.0), 20)
+  expect flat.count_poles(unknown) == 0
+  expect flat.could_hide_poles(unknown, each(20, 50))
+  expect not Strengths { ..flat, energy: 4000.0 }.could_hide_poles(unknown, 20)
 }

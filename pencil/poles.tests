@@ -1,7 +1,8 @@
 import math
 import random
+import ./noise { Clues }
 
-const unknown = Noise.at_least(0.0)
+const unknown = Noise.unknown(Clues {})
 
 fn sum_of_powers(poles: [Complex], size: Size) -> List<Complex> {
   List.filled_by(size, n => {

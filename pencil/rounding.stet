@@ -1,12 +1,27 @@
+// Looks in the samples for signs of rounding that isn't like white noise.
+
+import ../numeric/complex { Scalar }
+import ./noise { Clues }
+
+pub fn clues<T: Scalar>(samples: [T]) -> Clues {
+  quarter = samples.size.ceil_div(4)
+  quieter_end = min(peak(samples.first_items(quarter)), peak(samples.last_items(quarter)))
+  Clues { at_least: noise_level(samples), is_uneven: peak(samples) > 8.0 * quieter_end }
+}
+
+fn peak<T: Scalar>(samples: [T]) -> F64 {
+  var largest = 0.0
+  for x in samples { largest = max(largest, x.to_complex().abs()) }
+  largest
+}
+
 // A slow or fading signal that's read to a fixed step gives runs of equal readings. The errors in
 // those are far from white noise: they're alike within a run, and stop when the signal settles. The
 // weakest singular values would miss them, so they're estimated from the runs.
-
-import ../numeric/complex { Scalar }
-
+//
 // Returns the standard deviation of white noise that would reach as high as the rounding does, or 0
 // if the samples show no rounding.
-pub fn noise_level<T: Scalar>(samples: [T]) -> F64 {
+fn noise_level<T: Scalar>(samples: [T]) -> F64 {
   var runs = List<Size>(), run_start = 0, step = F64.infinity(), span = 0.0
   for n in 1..samples.size {
     change = distance(samples[n], samples[n - 1])

@@ -93,3 +93,8 @@ test "a repeated pole, as in critical damping or a ramp, is still fitted" {
   samples = List.filled_by(size, n => (F64(n) + start) * F64(ratio).powi(n))
   expect analyze(samples, 1.0, Options { held_back: 0 }).fit_error < 1e-5
 }
+
+test "a small wave in noise is found on top of a large constant" {
+  waves = [Wave { amplitude: 101_325.0 }, Wave { frequency: 0.16, amplitude: 0.8 }]
+  expect are_near(analyze(with_noise(real_samples(waves, 100, 1.0), 0.1, 1), 1.0).tones, waves, 0.1)
+}
