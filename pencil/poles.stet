@@ -44,11 +44,22 @@ pub fn find<T: Scalar>(samples: [T], noise: Noise, limit: Size) -> Found {
     count = strengths.count_poles(noise)
     is_enough = count <= block - margin and not strengths.could_hide_poles(noise, depth)
     if is_enough or block >= depth {
-      return Found { poles: solve_pencil(strongest[..min(count, limit)]), has_more: count > limit }
+      var kept = min(count, limit)
+      if 0 < limit < count and T.is_real() and splits_pair(values, limit) { kept -= 1 }
+      return Found { poles: solve_pencil(strongest[..kept]), has_more: count > limit }
     }
 
     block = min(depth, 3 * block)
   }
+}
+
+// Whether a cut before this value would keep half of a real oscillation, which would then come out
+// as a plain exponential. An oscillation's two values are nearly equal.
+fn splits_pair(values: [F64], cut: Int) -> Bool {
+  require 0 < cut < values.size
+
+  drop = values[cut - 1] / values[cut]
+  drop < 1.2 and (cut == 1 or drop < values[cut - 2] / values[cut - 1])
 }
 
 // The vectors span the sequences z^n. Moving on by one sample multiplies each of those by its z, so

@@ -98,3 +98,11 @@ test "a small wave in noise is found on top of a large constant" {
   waves = [Wave { amplitude: 101_325.0 }, Wave { frequency: 0.16, amplitude: 0.8 }]
   expect are_near(analyze(with_noise(real_samples(waves, 100, 1.0), 0.1, 1), 1.0).tones, waves, 0.1)
 }
+
+test "a limit on the poles keeps whole oscillations" {
+  waves = [Wave { frequency: 0.16 }, Wave { frequency: 0.32, amplitude: 0.3 }]
+  max_poles = each(0..=4)
+  analysis = analyze(real_samples(waves, 60, 1.0), 1.0, Options { max_poles })
+  expect are_near(analysis.tones, waves[..max_poles / 2], 0.1)
+  expect analysis.has_more == (max_poles < 4)
+}
