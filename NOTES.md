@@ -4,6 +4,8 @@
 - **Should growth that's smaller than the noise be flagged?** SPEC.md says only that growing
   components are flagged. Missing one is the worse mistake, so every negative decay rate is flagged,
   and a steady tone in noise is flagged about half the time.
+- **Should a poor check make the call fail?** SPEC.md gives no tolerance, so the check reports its
+  numbers, and the caller judges them.
 
 ## Rules that must always hold
 1. The tones that I get are the ones in my signal, and noise isn't reported as a tone.
@@ -13,3 +15,21 @@
 5. A signal of all zeros gives an empty list.
 6. The check is honest: the samples that were held back have no say in the tones.
 7. I never get a NaN or an infinity in a tone. Input that makes no sense is refused.
+
+## Other rules
+- The same samples always give the same answer.
+- Too few samples, or none, give an empty list and not a failure.
+- A tone that changes by less than 1 part in 10^12 per sample has a decay rate of exactly 0.
+- A real signal that alternates in sign is one tone, at half of the sampling rate.
+- A spike in the first sample is a tone that falls to about 10^-16 of itself in one sample.
+- A tone that grows from a start too small for a float is still listed and flagged, with amplitude 0.
+  It then adds nothing to `value_at`, and shows in the errors.
+- A tone under about 10^-12 of the strongest is taken for rounding, even with `noise: 0`. That floor
+  rises with the record's length, to 10^-9 at a million samples.
+- Unless `noise` is given, runs of equal readings are taken as a sign of rounding, and tones that are
+  smaller than that rounding aren't reported.
+- Unless `noise` is given, a tone under 10^-5 of the strongest, in a signal that fades or swells, has
+  to stand about 20 times above the noise. Single precision's errors look like such tones, and a few
+  still get through if the signal falls by half or more with each sample.
+- The search looks only 8 poles past `max_poles`, or past 64 if that's more. A short record with more
+  poles than that, of like strength, looks like noise, and `has_more` is then false.
