@@ -92,7 +92,7 @@ poles takes about ten times as long.
 
 That a tone's numbers are finite is checked on every call, as are the solver's remaining indexes.
 
-The numerical work is only tested: that the tones are the signal's own, that the right poles are
-merged, that the count is right, and that the errors are. The tests use signals made from the formula
-above, and compare the fast linear algebra with plain versions. White noise alone gives a tone in
-about 1 record of 1,000.
+The numerical work is only tested: that the solver converges, that the tones are the signal's own,
+that the right poles are merged, and that the count and the errors are right. The tests use signals
+made from the formula above, and compare the fast linear algebra with plain versions. White noise
+alone gives a tone in about 1 record of 1,000.
