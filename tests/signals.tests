@@ -50,3 +50,21 @@ pub fn is_near(tone: Tone, wave: Wave, tolerance: F64) -> Bool {
     and (tone.amplitude / wave.amplitude).is_near(1.0, tolerance)
     and ((tone.phase - wave.phase) / 2.0).sin().abs() <= tolerance / 2.0
 }
+
+// The number as it reads when it's written to this many significant digits.
+pub fn written_to(number: F64, digits: Int) -> F64 {
+  if number == 0.0 { return 0.0 }
+
+  place = (number.abs().log10().floor().to_int() else panic("not finite")) + 1 - digits
+  steps = (number / F64.from_decimal(1, place)).round().to_int() else panic("too small")
+  F64.from_decimal(steps, place)
+}
+
+pub fn real_readings(waves: [Wave], size: Size, interval: F64, digits: Int) -> List<F64> {
+  real_samples(waves, size, interval).map(x => written_to(x, digits))
+}
+
+pub fn complex_readings(waves: [Wave], size: Size, interval: F64, digits: Int) -> List<Complex> {
+  complex_samples(waves, size, interval)
+    .map(z => Complex { re: written_to(z.re, digits), im: written_to(z.im, digits) })
+}

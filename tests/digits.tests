@@ -1,0 +1,67 @@
+// Readings that are written to a few significant digits, so that their step follows their size.
+
+import tones { Options, Tone, analyze, analyze_complex }
+import ./signals { Wave, complex_readings, real_readings, real_samples }
+
+const capacitor = Wave { decay_rate: 1.0, amplitude: 5.0 }
+const ringing = Wave { frequency: 8.0, decay_rate: 3.0, amplitude: 2.0, phase: 0.5 }
+
+// The tolerance is relative, and is for the decay rate and the amplitude.
+fn is_close(tone: Tone, wave: Wave, tolerance: F64 = 0.005) -> Bool {
+  tone.frequency.is_near(wave.frequency, 0.005 * wave.frequency.abs())
+    and tone.decay_rate.is_near(wave.decay_rate, tolerance * wave.decay_rate.abs())
+    and tone.amplitude.is_near(wave.amplitude, tolerance * wave.amplitude)
+    and tone.phase.is_near(wave.phase, 0.01)
+    and tone.is_growing == (wave.decay_rate < 0.0)
+}
+
+fn is_only(found: [Tone], wave: Wave) -> Bool { found.size == 1 and is_close(found[0], wave) }
+
+test "a capacitor on an autoranging meter is one exponential, at any power of ten" {
+  wave = Wave { ..capacitor, amplitude: each(5.0, 0.000005, 5e-290, 5e300) }
+  expect is_only(analyze(real_readings([wave], 100, 0.1, each(3, 4)), 0.1).tones, wave)
+}
+
+test "ringing that's written to a few digits is one tone" {
+  (size, digits) = each((300, 3), (300, 4), (100, 5))
+  expect is_only(analyze(real_readings([ringing], size, 0.01, digits), 0.01).tones, ringing)
+}
+
+test "complex ringing with each part written to four digits is one tone" {
+  wave = Wave { ..ringing, frequency: -8.0 }
+  expect is_only(analyze_complex(complex_readings([wave], 300, 0.01, 4), 0.01).tones, wave)
+}
+
+test "a growing oscillation that's written to four digits is one tone" {
+  wave = Wave { ..ringing, decay_rate: -3.0, amplitude: 0.001 }
+  expect is_only(analyze(real_readings([wave], 300, 0.01, 4), 0.01).tones, wave)
+}
+
+test "a faint tone that stands clear of the fourth digit is found" {
+  faint = Wave { frequency: 21.0, decay_rate: 0.5, amplitude: 0.002 }
+  found = analyze(real_readings([ringing, faint], 300, 0.01, 4), 0.01).tones
+  expect found.size == 2
+  expect is_close(found[0], ringing) and is_close(found[1], faint, 0.05)
+}
+
+test "a long record shows a tone that's smaller than one step" {
+  waves = [Wave { frequency: 0.0731, amplitude: 900.0 }, Wave { frequency: 0.19, amplitude: 0.4 }]
+  found = analyze(real_samples(waves, 2000, 1.0).map(x => x.round()), 1.0).tones
+  expect found.size == 2
+  expect signals.is_near(found[0], waves[0], 0.0003)
+  expect found[1].frequency.is_near(0.19, 0.0009) and found[1].amplitude.is_near(0.4, 0.02)
+}
+
+test "whole numbers are exact if the noise is given as 0" {
+  var numbers: List<F64> = [1.0, 1.0]
+  for n in 2..16 { numbers.push(numbers[n - 2] + numbers[n - 1]) }
+
+  found = analyze(numbers, 1.0, Options { noise: 0.0 }).tones
+  expect found.size == 2
+  expect is_close(found[0], Wave { decay_rate: -0.4812, amplitude: 0.7236 })
+  expect is_close(found[1], Wave { frequency: 0.5, decay_rate: 0.4812, amplitude: 0.2764 })
+}
+
+test "a few small whole numbers that double are one growing tone" {
+  expect is_only(analyze([1.0, 2.0, 4.0, 8.0], 1.0).tones, Wave { decay_rate: -0.6931 })
+}
