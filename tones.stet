@@ -6,9 +6,10 @@ pub module
 import math { tau }
 import ./numeric/complex { Scalar }
 import ./numeric/scale { normalize, root_mean_square }
+import ./pencil/digits
+import ./pencil/leveling
 import ./pencil/modes { Component, Mode }
-import ./pencil/noise { Noise }
-import ./pencil/poles
+import ./pencil/poles { Found }
 import ./pencil/rounding
 
 pub type Complex = complex.Complex
@@ -199,20 +200,28 @@ fn find_tones<T: Scalar>(samples: [T], interval: F64, options: Options) -> (List
 
   // The solver squares the samples, which could overflow or underflow at their own scale.
   (scaled, exponent) = normalize(samples)
-  noise: Noise = match options.noise {
-    some(deviation) => :known(deviation.ldexp(-exponent))
-    none => :unknown(rounding.clues(scaled))
-  }
-
-  found = poles.find(scaled, noise, options.max_poles) catch _ { fail :no_convergence }
+  found = find_poles(samples, scaled, exponent, options) catch _ { fail :no_convergence }
   shapes = if T.is_real() {
     modes.merge_mirrors(found.poles)
   } else {
     found.poles.map(pole => Mode.of(pole))
   }
 
-  components = modes.fit(modes.split_repeats(shapes, samples.size), scaled)
+  components = modes.fit(modes.split_repeats(shapes, samples.size), scaled, found.tilt)
   (tones_of(components, interval, exponent), found.has_more)
+}
+
+// The scaled samples were divided by 2^exponent, so only the others still have their digits.
+fn find_poles<T: Scalar>(samples: [T], scaled: [T], exponent: Int, options: Options) -> Found {
+  claim if succeeds { 2 * result.poles.size <= scaled.size }
+
+  if options.noise is some(deviation) {
+    poles.find(scaled, :known(deviation.ldexp(-exponent)), options.max_poles)
+  } else if digits.steps(samples) is some(steps) {
+    leveling.find(scaled, steps.map(step => step.ldexp(-exponent)), options.max_poles)
+  } else {
+    poles.find(scaled, :unknown(rounding.clues(scaled)), options.max_poles)
+  }
 }
 
 fn tones_of(components: [Component], interval: F64, exponent: Int) -> List<Tone> fails Problem {

@@ -25,3 +25,10 @@ pub fn root_mean_square<T: Scalar>(values: [T]) -> F64 {
   (scaled, exponent) = normalize(values)
   (linear.length(scaled) / F64(values.size).sqrt()).ldexp(exponent)
 }
+
+// Multiplies item n by exp(tilt * n).
+pub fn tilted<T: Scalar>(values: [T], tilt: F64) -> List<T> {
+  claim result.size == values.size
+
+  List.filled_by(values.size, n => values[n] * (tilt * F64(n)).exp())
+}

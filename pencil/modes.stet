@@ -3,6 +3,7 @@
 import math { pi }
 import ../numeric/complex { Complex, Scalar }
 import ../numeric/linear { LeastSquares }
+import ../numeric/scale
 
 // Less growth than this in one sample is only the rounding of a steady pole.
 const steady_below = 1e-12
@@ -82,6 +83,8 @@ pub fn split_repeats(modes: [Mode], size: Size) -> List<Mode> {
   split
 }
 
+fn Mode.tilted(self, tilt: F64) -> Mode { Mode { ..self, growth: @growth + tilt } }
+
 // The logarithm of the mode's largest value in a record of this size.
 fn Mode.log_peak(self, size: Size) -> F64 { max(0.0, @growth * F64(size - 1)) }
 
@@ -97,9 +100,9 @@ fn Mode.samples<T: Scalar>(self, weight: Complex, size: Size) -> List<T> {
 // since it may not fit in a float until the samples' scale is put back.
 pub data Component { mode: Mode, log_amplitude: F64, phase: F64, strength: F64 }
 
-// Fits all the modes together by least squares, and returns them from the strongest down. A mode
-// that adds nothing to the others is left out.
-pub fn fit<T: Scalar>(modes: [Mode], samples: [T]) -> List<Component> {
+// Fits all the modes together by least squares, with sample n weighted by exp(tilt * n), and
+// returns them from the strongest down. A mode that adds nothing to the others is left out.
+pub fn fit<T: Scalar>(modes: [Mode], samples: [T], tilt: F64) -> List<Component> {
   claim result.size <= modes.size
   claim result.count(component => component.mode.is_pair) <= modes.count(mode => mode.is_pair)
   claim if modes.all(mode => mode.is_real()) { result.all(component => component.mode.is_real()) }
@@ -107,15 +110,15 @@ pub fn fit<T: Scalar>(modes: [Mode], samples: [T]) -> List<Component> {
   size = samples.size
   var columns = List<List<T>>()
   for mode in modes {
-    columns.push(mode.samples<T>(Complex(1.0), size))
+    columns.push(mode.tilted(tilt).samples<T>(Complex(1.0), size))
 
     // Real samples have real weights, so an oscillation needs a sine beside its cosine.
     if mode.is_pair {
-      columns.push(mode.samples<T>(Complex { re: 0.0, im: 1.0 }, size))
+      columns.push(mode.tilted(tilt).samples<T>(Complex { re: 0.0, im: 1.0 }, size))
     }
   }
 
-  weights = LeastSquares<T>.new(columns).solve(samples)
+  weights = LeastSquares<T>.new(columns).solve(scale.tilted(samples, tilt))
 
   var components = List<Component>(), column = 0
   for mode in modes {
@@ -123,11 +126,15 @@ pub fn fit<T: Scalar>(modes: [Mode], samples: [T]) -> List<Component> {
     if mode.is_pair { weight.im = weights[column + 1].real() }
     column += if mode.is_pair { 2 } else { 1 }
     if weight.abs() == 0.0 { continue }
+
+    // The weight is the tilted mode's peak, but its strength is measured with no tilt.
+    log_tilted_peak = mode.tilted(tilt).log_peak(size)
+    peak = weight * (mode.log_peak(size) - log_tilted_peak).exp()
     components.push(Component {
       mode,
-      log_amplitude: weight.abs().ln() - mode.log_peak(size),
+      log_amplitude: weight.abs().ln() - log_tilted_peak,
       phase: weight.angle(),
-      strength: linear.length(mode.samples<T>(weight, size)),
+      strength: linear.length(mode.samples<T>(peak, size)),
     })
   }
 

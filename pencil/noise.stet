@@ -13,6 +13,10 @@ const false_alarm_chance = 1e-4
 const faint_below = 1e-5
 const faint_drop = 20.0
 
+// In a tilted record, white noise makes such a slope too, at any height. So every value has to be
+// followed by a drop. This one was fitted to drawn signals: at 3, noise often got through.
+const tilted_drop = 5.0
+
 // A bound on the relative error of a sum of squares.
 const energy_error = 1e-12
 
@@ -26,6 +30,9 @@ pub data Clues {
 
   // The signal fades or swells, so errors that are relative to it would too.
   is_uneven: Bool = false,
+
+  // The samples were multiplied by an exponential, so noise that was white no longer is.
+  is_tilted: Bool = false,
 }
 
 // What's known of the matrix's singular values.
@@ -55,7 +62,7 @@ pub fn Strengths.count_poles(self, noise: Noise) -> Size {
   )
 
   for last in reverse 0..min(@values.size, @sample_count / 2) {
-    if noise is :unknown(clues) and clues.is_uneven and @is_on_faint_slope(last) { continue }
+    if noise is :unknown(clues) and @is_on_slope(last, clues) { continue }
     weaker = @values[last + 1..]
     weaker_energy = math.dot(weaker, weaker) + unseen_energy
     if @stands_out(@values[last], last + 1, weaker_energy, noise) { return last + 1 }
@@ -80,12 +87,14 @@ fn Strengths.value_count(self) -> Size { (@sample_count + 1) / 2 }
 
 fn Strengths.smallest(self) -> F64 { @values[@values.size - 1] }
 
-fn Strengths.is_on_faint_slope(self, index: Size) -> Bool {
+// Whether a value could be part of the slope that uneven noise makes.
+fn Strengths.is_on_slope(self, index: Size, clues: Clues) -> Bool {
   require index < @values.size
 
   value = @values[index]
   (next, beyond) = (@level_at(index + 1), @level_at(index + 3))
-  value < faint_below * @values[0] and value / next < faint_drop * next / beyond
+  if clues.is_tilted { return value / next < tilted_drop * next / beyond }
+  clues.is_uneven and value < faint_below * @values[0] and value / next < faint_drop * next / beyond
 }
 
 // The slope is taken as flat past the last value, and under the rounding floor.

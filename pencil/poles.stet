@@ -20,6 +20,12 @@ pub data Found {
 
   // More poles than the limit stood above the noise.
   has_more: Bool,
+
+  // The weakest pole's singular value over the noise's largest. It's 0 if either is missing.
+  clearance: F64,
+
+  // The poles showed best with sample n weighted by exp(tilt * n).
+  tilt: F64 = 0.0,
 }
 
 // Returns the strongest poles, up to the limit.
@@ -46,7 +52,8 @@ pub fn find<T: Scalar>(samples: [T], noise: Noise, limit: Size) -> Found {
     if is_enough or block >= depth {
       var kept = min(count, limit)
       if 0 < limit < count and T.is_real() and splits_pair(values, limit) { kept -= 1 }
-      return Found { poles: solve_pencil(strongest[..kept]), has_more: count > limit }
+      clearance = if 0 < count < values.size { values[count - 1] / values[count] } else { 0.0 }
+      return Found { poles: solve_pencil(strongest[..kept]), has_more: count > limit, clearance }
     }
 
     block = min(depth, 3 * block)

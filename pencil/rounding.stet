@@ -1,7 +1,11 @@
 // Looks in the samples for signs of rounding that isn't like white noise.
 
-import ../numeric/complex { Scalar }
+import math
+import ../numeric/complex { Complex, Scalar }
 import ./noise { Clues }
+
+// This many readings in a row seldom come again by chance.
+const pattern_size = 16
 
 pub fn clues<T: Scalar>(samples: [T]) -> Clues {
   quarter = samples.size.ceil_div(4)
@@ -9,7 +13,7 @@ pub fn clues<T: Scalar>(samples: [T]) -> Clues {
   Clues { at_least: noise_level(samples), is_uneven: peak(samples) > 8.0 * quieter_end }
 }
 
-fn peak<T: Scalar>(samples: [T]) -> F64 {
+pub fn peak<T: Scalar>(samples: [T]) -> F64 {
   var largest = 0.0
   for x in samples { largest = max(largest, x.to_complex().abs()) }
   largest
@@ -38,7 +42,7 @@ fn noise_level<T: Scalar>(samples: [T]) -> F64 {
 
   // An exact signal, such as a square wave, can have runs too. But it has few levels, and moves on.
   is_staircase = longest >= 3 and span >= 8.0 * step
-  has_settled = longest >= max(5, samples.size / 4)
+  has_settled = is_settled(longest, samples.size)
   if runs.size == 1 or not (is_staircase or has_settled) { return 0.0 }
 
   // An error is spread evenly over one step, in each of a complex number's parts, and counts once
@@ -49,4 +53,60 @@ fn noise_level<T: Scalar>(samples: [T]) -> F64 {
   step * (variance_in_steps * weight / F64(samples.size)).sqrt()
 }
 
+fn is_settled(run: Size, sample_count: Size) -> Bool { run >= max(5, sample_count / 4) }
+
 fn distance<T: Scalar>(a: T, b: T) -> F64 { (a - b).to_complex().abs() }
+
+// Returns the standard deviation that each sample's rounding counts for, given its parts' steps.
+pub fn deviations<T: Scalar>(samples: [T], steps: [Complex]) -> List<F64> {
+  re = part_deviations(samples.map(x => x.to_complex().re), steps.map(step => step.re))
+  im = part_deviations(samples.map(x => x.to_complex().im), steps.map(step => step.im))
+  List.filled_by(samples.size, n => re[n].hypot(im[n]))
+}
+
+// An error is spread evenly over one step. It counts once for each time that it's repeated, along a
+// run of equal readings or in the cycles of a periodic signal, unless the signal has settled.
+fn part_deviations(readings: [F64], steps: [F64]) -> List<F64> {
+  cycles = max(
+    occurrences(readings, readings.first_items(pattern_size)),
+    occurrences(readings, readings.last_items(pattern_size)),
+  )
+
+  runs = readings.chunks_by(reading => reading)
+  longest = runs.find_max_by(run => run.size)
+  var repeats = List<F64>()
+  for k, run in runs {
+    has_settled = longest == k and is_settled(run.size, readings.size)
+    repeats.grow_by(run.size, if has_settled { 0.0 } else { F64(run.size) * F64(cycles) })
+  }
+
+  List.filled_by(readings.size, n => steps[n] * (repeats[n] / 12.0).sqrt())
+}
+
+// A flat pattern is a run and not a cycle, so it counts once.
+fn occurrences(readings: [F64], pattern: [F64]) -> Int {
+  if pattern.all(reading => reading == pattern[0]) { return 1 }
+
+  var count = 0
+  for start in 0..=readings.size - pattern.size {
+    if readings[start..start + pattern.size] == pattern { count += 1 }
+  }
+
+  count
+}
+
+// Returns the standard deviation of white noise that would reach as high as errors of these sizes.
+// Each shifted copy spans half of the record, so the worst half decides.
+pub fn white_level(sizes: [F64]) -> F64 {
+  require sizes.size > 0
+
+  half = sizes.size / 2 + 1
+  var energy = math.dot(sizes[..half], sizes[..half])
+  var most = energy
+  for n in half..sizes.size {
+    energy += sizes[n].powi(2) - sizes[n - half].powi(2)
+    most = max(most, energy)
+  }
+
+  (most / F64(half)).sqrt()
+}

@@ -7,11 +7,11 @@ const capacitor = Wave { decay_rate: 1.0, amplitude: 5.0 }
 const ringing = Wave { frequency: 8.0, decay_rate: 3.0, amplitude: 2.0, phase: 0.5 }
 
 // The tolerance is relative, and is for the decay rate and the amplitude.
-fn is_close(tone: Tone, wave: Wave, tolerance: F64 = 0.005) -> Bool {
+fn is_close(tone: Tone, wave: Wave, tolerance: F64 = 0.005, radians: F64 = 0.01) -> Bool {
   tone.frequency.is_near(wave.frequency, 0.005 * wave.frequency.abs())
     and tone.decay_rate.is_near(wave.decay_rate, tolerance * wave.decay_rate.abs())
     and tone.amplitude.is_near(wave.amplitude, tolerance * wave.amplitude)
-    and tone.phase.is_near(wave.phase, 0.01)
+    and tone.phase.is_near(wave.phase, radians)
     and tone.is_growing == (wave.decay_rate < 0.0)
 }
 
@@ -64,4 +64,28 @@ test "whole numbers are exact if the noise is given as 0" {
 
 test "a few small whole numbers that double are one growing tone" {
   expect is_only(analyze([1.0, 2.0, 4.0, 8.0], 1.0).tones, Wave { decay_rate: -0.6931 })
+}
+
+// The first readings' step is 0.01, and the last ones' is 0.00001 or less.
+const hum = Wave { frequency: 2.1, decay_rate: 0.05, amplitude: 0.0005 }
+
+test "a faint tone that only the quiet end shows is found, and listed last" {
+  found = analyze(real_readings([capacitor, hum], each(100, 300), 0.1, 3), 0.1).tones
+  expect found.size == 2
+
+  // The phase is carried back to the start, where the readings don't show the tone.
+  expect is_close(found[0], capacitor) and is_close(found[1], hum, 0.05, radians: 0.03)
+}
+
+test "an offset at which the readings settle is found" {
+  readings = real_readings([capacitor, Wave { amplitude: 0.00002 }], 400, 0.1, 3)
+  found = analyze(readings, 0.1).tones
+  expect found.size == 2
+  expect is_close(found[0], capacitor) and found[1].amplitude.is_near(0.00002, 1e-7)
+}
+
+test "a limit on the poles leaves out the faint tone, and says so" {
+  readings = real_readings([capacitor, hum], 300, 0.1, 3)
+  analysis = analyze(readings, 0.1, Options { max_poles: each(1, 2) })
+  expect is_only(analysis.tones, capacitor) and analysis.has_more
 }

@@ -1,0 +1,57 @@
+// Finds the poles in samples that are rounded to a few significant digits.
+//
+// The loud end of such a record has the coarsest rounding, and no pole is counted that doesn't
+// stand above it. That alone would lose a faint tone that the quiet end shows plainly. So the
+// record is searched again, tilted by an exponential that levels the two ends' rounding. Tilting
+// multiplies every pole by the same factor, and adds none.
+
+import ../numeric/complex { Complex, Scalar }
+import ../numeric/scale { normalize, tilted }
+import ./noise { Clues }
+import ./poles { Found }
+import ./rounding
+
+// The logarithm of the most that a tilt multiplies a sample by. It leaves room to square them.
+const max_log_gain = 230.0
+
+// Returns the strongest poles, up to the limit, given the step that each sample was rounded to.
+pub fn find<T: Scalar>(samples: [T], steps: [Complex], limit: Size) -> Found {
+  require samples.size > 0, steps.size == samples.size
+
+  claim if succeeds {
+    2 * result.poles.size <= samples.size and result.poles.size <= limit
+  }
+
+  deviations = rounding.deviations(samples, steps)
+  var clues = rounding.clues(samples)
+  clues.at_least = max(clues.at_least, rounding.white_level(deviations))
+  first = poles.find(samples, :unknown(clues), limit)
+
+  tilt = leveling_tilt(steps)
+  if tilt == 0.0 or first.has_more { return first }
+
+  (leveled, exponent) = normalize(tilted(samples, tilt))
+  at_least = rounding.white_level(tilted(deviations, tilt)).ldexp(-exponent)
+  second = poles.find(leveled, :unknown(Clues { at_least, is_tilted: true }), limit)
+
+  // The limit has to keep the poles that are strongest in the record as it was given.
+  if second.has_more { return Found { ..first, has_more: true } }
+  if (second.poles.size, second.clearance) <= (first.poles.size, first.clearance) { return first }
+  Found { ..second, poles: second.poles.map(pole => pole * (-tilt).exp()), tilt }
+}
+
+// Returns the growth in each sample that makes the steps at the two ends alike.
+fn leveling_tilt(steps: [Complex]) -> F64 {
+  sizes = steps.map(step => max(step.re, step.im))
+  start = sizes.find_where(size => size > 0.0) else return 0.0
+  last = sizes.find_last_where(size => size > 0.0) else return 0.0
+  span = sizes[start..last + 1]
+
+  // One sample could be where a wave crosses zero, so an end is a tenth of them.
+  end = span.size.ceil_div(10)
+  fall = rounding.peak(span.first_items(end)).ln() - rounding.peak(span.last_items(end)).ln()
+  if fall == 0.0 { return 0.0 }
+
+  steepest = max_log_gain / F64(steps.size)
+  (fall / F64(span.size - end)).clamp(-steepest, steepest)
+}
