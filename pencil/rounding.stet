@@ -65,34 +65,53 @@ pub fn deviations<T: Scalar>(samples: [T], steps: [Complex]) -> List<F64> {
 }
 
 // An error is spread evenly over one step. It counts once for each time that it's repeated, along a
-// run of equal readings or in the cycles of a periodic signal, unless the signal has settled.
+// run of equal readings or in the cycles of a pattern, unless the signal has settled.
 fn part_deviations(readings: [F64], steps: [F64]) -> List<F64> {
   cycles = max(
-    occurrences(readings, readings.first_items(pattern_size)),
-    occurrences(readings, readings.last_items(pattern_size)),
+    occurrences(
+      readings,
+      readings.first_items(pattern_size),
+      peak(steps.first_items(pattern_size)),
+    ),
+    occurrences(readings, readings.last_items(pattern_size), peak(steps.last_items(pattern_size))),
   )
+
+  // This many repeats hide a steady tone of one step, which is more than rounding can make.
+  most_repeats = max(1.0, F64(readings.size) / 8.0)
 
   runs = readings.chunks_by(reading => reading)
   longest = runs.find_max_by(run => run.size)
   var repeats = List<F64>()
   for k, run in runs {
     has_settled = longest == k and is_settled(run.size, readings.size)
-    repeats.grow_by(run.size, if has_settled { 0.0 } else { F64(run.size) * F64(cycles) })
+    count = if has_settled { 0.0 } else { min(F64(run.size) * F64(cycles), most_repeats) }
+    repeats.grow_by(run.size, count)
   }
 
   List.filled_by(readings.size, n => steps[n] * (repeats[n] / 12.0).sqrt())
 }
 
-// A flat pattern is a run and not a cycle, so it counts once.
-fn occurrences(readings: [F64], pattern: [F64]) -> Int {
+// Counts the places where the readings have the pattern's shape. It may be at any height, since a
+// ramp's errors repeat just as a periodic signal's do. A flat pattern is a run, so it counts once.
+fn occurrences(readings: [F64], pattern: [F64], step: F64) -> Int {
   if pattern.all(reading => reading == pattern[0]) { return 1 }
 
   var count = 0
   for start in 0..=readings.size - pattern.size {
-    if readings[start..start + pattern.size] == pattern { count += 1 }
+    if starts_with_shape(readings[start..], pattern, step) { count += 1 }
   }
 
   count
+}
+
+fn starts_with_shape(readings: [F64], pattern: [F64], step: F64) -> Bool {
+  require pattern.size <= readings.size
+
+  for n, wanted in pattern {
+    if not (readings[n] - readings[0]).is_near(wanted - pattern[0], step / 2.0) { return false }
+  }
+
+  true
 }
 
 // Returns the standard deviation of white noise that would reach as high as errors of these sizes.

@@ -89,3 +89,17 @@ test "a limit on the poles leaves out the faint tone, and says so" {
   analysis = analyze(readings, 0.1, Options { max_poles: each(1, 2) })
   expect is_only(analysis.tones, capacitor) and analysis.has_more
 }
+
+// Each reading falls by about as much as the last, so the errors make a sawtooth.
+test "a discharge that's so slow that it's nearly a ramp is one exponential" {
+  wave = Wave { ..capacitor, decay_rate: 0.00005 + 0.000031 * F64(each(0..12)) }
+  found = analyze(real_readings([wave], each(60, 200), 1.0, 4), 1.0).tones
+  expect found.size == 1 and is_close(found[0], wave, 0.05)
+}
+
+// The readings where it crosses zero are about 1e-15, and differ from one cycle to the next.
+test "rounding that repeats with a steady wave isn't taken for its harmonics" {
+  wave = Wave { frequency: each(50.0, 125.0), amplitude: 3.25 }
+  found = analyze(real_readings([wave], 400, 0.001, each(3, 5)), 0.001).tones
+  expect signals.are_near(found, [wave], 0.005)
+}
