@@ -84,7 +84,7 @@ fn part_deviations(readings: [F64], steps: [F64]) -> List<F64> {
   var repeats = List<F64>()
   for k, run in runs {
     has_settled = longest == k and is_settled(run.size, readings.size)
-    count = if has_settled { 0.0 } else { min(F64(run.size) * F64(cycles), most_repeats) }
+    count = if has_settled { 0.0 } else { min(F64(max(run.size, cycles)), most_repeats) }
     repeats.grow_by(run.size, count)
   }
 

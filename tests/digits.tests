@@ -103,3 +103,10 @@ test "rounding that repeats with a steady wave isn't taken for its harmonics" {
   found = analyze(real_readings([wave], 400, 0.001, each(3, 5)), 0.001).tones
   expect signals.are_near(found, [wave], 0.005)
 }
+
+test "a ripple of half a step is found on a slow discharge" {
+  ripple = Wave { frequency: each(0.071, 0.113, 0.237, 0.419), amplitude: 0.005 }
+  readings = real_readings([Wave { ..capacitor, decay_rate: 0.00015 }, ripple], 1000, 1.0, 3)
+  found = analyze(readings, 1.0).tones
+  expect found.size == 2 and found[1].frequency.is_near(ripple.frequency, 0.0003)
+}
