@@ -23,7 +23,7 @@ pub fn find<T: Scalar>(samples: [T], steps: [Complex], limit: Size) -> Found {
   }
 
   deviations = rounding.deviations(samples, steps)
-  var clues = rounding.clues(samples)
+  var clues = Clues { ..rounding.clues(samples), has_few_digits: true }
   clues.at_least = max(clues.at_least, rounding.white_level(deviations))
   first = poles.find(samples, :unknown(clues), limit)
 
@@ -32,7 +32,7 @@ pub fn find<T: Scalar>(samples: [T], steps: [Complex], limit: Size) -> Found {
 
   (leveled, exponent) = normalize(tilted(samples, tilt))
   at_least = rounding.white_level(tilted(deviations, tilt)).ldexp(-exponent)
-  second = poles.find(leveled, :unknown(Clues { at_least, is_tilted: true }), limit)
+  second = poles.find(leveled, :unknown(Clues { ..clues, at_least, is_tilted: true }), limit)
 
   // The limit has to keep the poles that are strongest in the record as it was given.
   if second.has_more { return Found { ..first, has_more: true } }

@@ -5,6 +5,7 @@ import ../numeric/complex { Complex, Scalar }
 import ../numeric/eigen
 import ../numeric/linear { LeastSquares, Singular }
 import ./hankel { Hankel }
+import ./modes
 import ./noise { Noise, Strengths }
 
 pub const default_limit = 64
@@ -14,6 +15,9 @@ const first_block = 16
 
 // The last few vectors of a block converge slowly, so they're only used to measure the noise.
 const margin = 4
+
+// The halves of an oscillation that fades within a few cycles can differ by this much.
+const mirror_ratio = 4.0
 
 pub data Found {
   poles: List<Complex>,
@@ -52,7 +56,12 @@ pub fn find<T: Scalar>(samples: [T], noise: Noise, limit: Size) -> Found {
     if is_enough or block >= depth {
       var kept = min(count, limit)
       if 0 < limit < count and T.is_real() and splits_pair(values, limit) { kept -= 1 }
-      clearance = if 0 < count < values.size { values[count - 1] / values[count] } else { 0.0 }
+      has_room = count < min(limit, min(values.size, samples.size / 2))
+      if noise is :unknown(clues) and clues.has_few_digits and T.is_real() and has_room {
+        if count > 0 and ends_with_mirror(strongest[..count + 1]) { kept += 1 }
+      }
+
+      clearance = if 0 < kept < values.size { values[kept - 1] / values[kept] } else { 0.0 }
       return Found { poles: solve_pencil(strongest[..kept]), has_more: count > limit, clearance }
     }
 
@@ -67,6 +76,17 @@ fn splits_pair(values: [F64], cut: Int) -> Bool {
 
   drop = values[cut - 1] / values[cut]
   drop < 1.2 and (cut == 1 or drop < values[cut - 2] / values[cut - 1])
+}
+
+// Whether the last value is the weaker half of a real oscillation. If the rounding's level fell
+// between the halves, the stronger would come out alone, as a plain exponential that isn't there.
+fn ends_with_mirror<T: Scalar>(signal: [Singular<T>]) -> Bool {
+  require signal.size >= 2
+
+  last = signal.size - 1
+  signal[last].value > signal[last - 1].value / mirror_ratio
+    and modes.merge_mirrors(solve_pencil(signal)).size
+      == modes.merge_mirrors(solve_pencil(signal[..last])).size
 }
 
 // The vectors span the sequences z^n. Moving on by one sample multiplies each of those by its z, so

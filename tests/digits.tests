@@ -110,3 +110,11 @@ test "a ripple of half a step is found on a slow discharge" {
   found = analyze(readings, 1.0).tones
   expect found.size == 2 and found[1].frequency.is_near(ripple.frequency, 0.0003)
 }
+
+test "an oscillation at the edge of the rounding is found whole, or not at all" {
+  strong = Wave { frequency: 0.067, decay_rate: 0.1, amplitude: 4.0 }
+  faint = Wave { frequency: 0.4, decay_rate: 0.25, amplitude: 0.01 * F64(1.1).powi(each(0..16)) }
+  found = analyze(real_readings([strong, faint], 75, 1.0, 3), 1.0).tones
+  expect signals.is_near(found[0], strong, 0.01)
+  expect found.size <= 2 and found[1..].all(tone => tone.frequency.is_near(0.4, 0.05))
+}
