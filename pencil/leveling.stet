@@ -28,7 +28,7 @@ pub fn find<T: Scalar>(samples: [T], steps: [Complex], limit: Size) -> Found {
   first = poles.find(samples, :unknown(clues), limit)
 
   tilt = leveling_tilt(steps)
-  if tilt == 0.0 or first.has_more { return first }
+  if tilt == 0.0 or first.has_more or first.is_noisy { return first }
 
   (leveled, exponent) = normalize(tilted(samples, tilt))
   at_least = rounding.white_level(tilted(deviations, tilt)).ldexp(-exponent)

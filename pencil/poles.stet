@@ -28,6 +28,9 @@ pub data Found {
   // The weakest pole's singular value over the noise's largest. It's 0 if either is missing.
   clearance: F64,
 
+  // There's noise above the least that the clues allow, so rounding isn't what hides weaker poles.
+  is_noisy: Bool,
+
   // The poles showed best with sample n weighted by exp(tilt * n).
   tilt: F64 = 0.0,
 }
@@ -53,20 +56,38 @@ pub fn find<T: Scalar>(samples: [T], noise: Noise, limit: Size) -> Found {
     strengths = Strengths { sample_count: samples.size, values, energy: hankel.energy }
     count = strengths.count_poles(noise)
     is_enough = count <= block - margin and not strengths.could_hide_poles(noise, depth)
-    if is_enough or block >= depth {
-      var kept = min(count, limit)
-      if 0 < limit < count and T.is_real() and splits_pair(values, limit) { kept -= 1 }
-      has_room = count < min(limit, min(values.size, samples.size / 2))
-      if noise is :unknown(clues) and clues.has_few_digits and T.is_real() and has_room {
-        if count > 0 and ends_with_mirror(strongest[..count + 1]) { kept += 1 }
-      }
-
-      clearance = if 0 < kept < values.size { values[kept - 1] / values[kept] } else { 0.0 }
-      return Found { poles: solve_pencil(strongest[..kept]), has_more: count > limit, clearance }
-    }
+    if is_enough or block >= depth { return solve(strongest, strengths, noise, limit) }
 
     block = min(depth, 3 * block)
   }
+}
+
+// Solves for the poles that stand above the noise, keeping real oscillations whole.
+fn solve<T: Scalar>(
+  strongest: [Singular<T>],
+  strengths: Strengths,
+  noise: Noise,
+  limit: Size,
+) -> Found {
+  require strongest.size == strengths.values.size
+
+  claim if succeeds {
+    2 * result.poles.size <= strengths.sample_count and result.poles.size <= limit
+  }
+
+  values = strengths.values
+  count = strengths.count_poles(noise)
+  var kept = min(count, limit), is_noisy = false
+  if 0 < limit < count and T.is_real() and splits_pair(values, limit) { kept -= 1 }
+
+  if noise is :unknown(clues) and clues.has_few_digits {
+    is_noisy = strengths.count_poles(:known(clues.at_least)) > count + margin
+    most = min(limit, min(values.size, strengths.sample_count / 2))
+    if 0 < count < most and T.is_real() and ends_with_mirror(strongest[..count + 1]) { kept += 1 }
+  }
+
+  clearance = if 0 < kept < values.size { values[kept - 1] / values[kept] } else { 0.0 }
+  Found { poles: solve_pencil(strongest[..kept]), has_more: count > limit, clearance, is_noisy }
 }
 
 // Whether a cut before this value would keep half of a real oscillation, which would then come out

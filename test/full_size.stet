@@ -22,6 +22,23 @@ fn check_long_record(size: Size) {
   if not is_right { panic("a long record gave the wrong tone") }
 }
 
+// Dozens of readings in a row are equal, and their step changes with each power of ten.
+fn check_long_discharge(size: Size) {
+  interval = 10.0 / F64(size)
+  readings = List.filled_by(size, n => {
+    volts = 5.0 * (-F64(n) * interval).exp()
+    step = F64(10).pow(volts.log10().floor() - 2.0)
+    (volts / step).round() * step
+  })
+
+  analysis = tones.analyze(readings, interval)
+  [tone] = analysis.tones else { panic("a long discharge gave {analysis.tones.size} tones") }
+  is_right = tone.frequency == 0.0
+    and tone.decay_rate.is_near(1.0, 0.001)
+    and tone.amplitude.is_near(5.0, 0.005)
+  if not is_right { panic("a long discharge gave the wrong tone") }
+}
+
 // The README says about 1 in 1,000, and this allows 2.
 fn check_false_alarms(size: Size) {
   var rng = random.new(size), false_alarms = 0
@@ -37,5 +54,6 @@ fn check_false_alarms(size: Size) {
 
 fn main() {
   check_long_record(200_000)
+  check_long_discharge(100_000)
   for size in [4, 8, 20, 50] { check_false_alarms(size) }
 }
