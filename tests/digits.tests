@@ -118,3 +118,8 @@ test "an oscillation at the edge of the rounding is found whole, or not at all" 
   expect signals.is_near(found[0], strong, 0.01)
   expect found.size <= 2 and found[1..].all(tone => tone.frequency.is_near(0.4, 0.05))
 }
+
+test "any short decimals can be analyzed, however their sizes jump" (values: List<(i16, i8)>) {
+  readings = values.first_items(24).map(((digits, power)) => F64.from_decimal(digits, power))
+  expect analyze(readings, 1.0).fit_error.is_finite()
+}
