@@ -1,11 +1,7 @@
 # Notes
 
 ## Open questions
-- **Should growth that's smaller than the noise be flagged?** SPEC.md says only that growing
-  components are flagged. Missing one is the worse mistake, so every negative decay rate is flagged,
-  and a steady tone in noise is flagged about half the time.
-- **Should a poor check make the call fail?** SPEC.md gives no tolerance, so the check reports its
-  numbers, and the caller judges them.
+None.
 
 ## Rules that must always hold
 1. The tones that I get are the ones in my signal, and noise isn't reported as a tone.
@@ -15,9 +11,13 @@
 5. A signal of all zeros gives an empty list.
 6. The check is honest: the samples that were held back have no say in the tones.
 7. I never get a NaN or an infinity in a tone. Input that makes no sense is refused.
+8. The rounding of my readings to a few significant digits isn't reported as a tone.
+9. A faint tone that my readings do show is still reported.
 
 ## Other rules
 - The same samples always give the same answer.
+- Growth is flagged however small it is, so a steady tone in noise is flagged about half the time.
+- A poor check never fails the call.
 - Too few samples, or none, give an empty list and not a failure.
 - A tone that changes by less than 1 part in 10^12 per sample has a decay rate of exactly 0.
 - A real signal that alternates in sign is one tone, at half of the sampling rate.
@@ -28,8 +28,12 @@
   rises with the record's length, to 10^-9 at a million samples.
 - Unless `noise` is given, runs of equal readings are taken as a sign of rounding, and tones that are
   smaller than that rounding aren't reported.
+- In rounded readings, a tone under one step is found if the record is long enough. It may be left
+  out if the readings repeat, as on a flat or slow signal or a periodic one, since their rounding
+  can then make such a tone.
 - Unless `noise` is given, a tone under 10^-5 of the strongest, in a signal that fades or swells, has
   to stand about 20 times above the noise. Single precision's errors look like such tones, and a few
-  still get through if the signal falls by half or more with each sample.
+  still get through if the signal falls by half or more with each sample. In rounded readings whose
+  step differs between the two ends, about 5 times is enough.
 - The search looks only 8 poles past `max_poles`, or past 64 if that's more. A short record with more
   poles than that, of like strength, looks like noise, and `has_more` is then false.

@@ -70,6 +70,8 @@ sense, a tone's numbers would overflow, or the solver doesn't converge.
   several more.
 - Noise is taken to be white, apart from rounding. Drift or hum will come back as extra tones, unless
   you set `noise` above it.
+- Noise that has been through a recorder's anti-alias filter isn't white, so it needs `noise` too.
+  With the top fifth of the noise's band filtered out, one tone in 128 samples came back as 27.
 - Start the record at the strike, and end it soon after the ringing has sunk into the noise. A long
   tail of noise can hide a short tone.
 - In noise, a steady tone's decay rate lands a little to either side of 0, so look at its size as
@@ -78,7 +80,23 @@ sense, a tone's numbers would overflow, or the solver doesn't converge.
   huge amplitudes that cancel, so use their rates and `value_at`, and not their amplitudes.
 
 With a few tones, 10,000 samples take about 0.05 s, and a million take 8 s and 160 MB. Using all 64
-poles takes about ten times as long.
+poles takes about ten times as long. Rounded readings take up to twice as long, and 190 MB.
+
+## Rounded readings
+
+**Samples count as rounded if the longest of them has 3 to 12 significant digits.** Each is then
+taken as rounded to that many, but to no finer a decimal place than any of them uses. So in 5.00,
+4.52 and 0.000251 the steps are 0.01, 0.01 and 0.000001, and in 901, 37 and 2 they're all 1. Only the
+fitted samples are looked at, and both parts of complex ones. Stray digits past the 14th, as in
+4.5200000000000005, are ignored.
+
+What that rounding could make isn't reported as a tone. A tone that stands clear of it is, even if
+only at the record's quiet end, where the steps are finer.
+
+- Exact short decimals, such as whole numbers in the hundreds, look the same, and may lose a faint
+  tone. `noise: 0` turns the rule off, as does any other `noise`.
+- Pass the readings as they were written. Multiplying by a calibration factor, subtracting a mean or
+  storing them in single precision hides their digits.
 
 ## What's proved
 
@@ -96,3 +114,7 @@ The numerical work is only tested: that the solver converges, that the tones are
 that the right poles are merged, and that the count and the errors are right. The tests use signals
 made from the formula above, and compare the fast linear algebra with plain versions. White noise
 alone gives a tone in about 1 record of 1,000.
+
+Telling rounding from tones is only tested too. Of drawn records with one to three tones, 40 to 1,000
+samples and 3 to 10 digits, at most 1 in 100 gets a false tone, and at most 1 in 100 loses a tone
+that's five steps high in a tenth of the samples, and in 12 or more.

@@ -50,7 +50,8 @@ pub data Options {
   // How many of the last samples to keep for the check. By default it's a tenth, rounded up.
   held_back: Size? = none,
 
-  // The standard deviation of the noise, in the samples' units. By default it's estimated.
+  // The standard deviation of the noise, in the samples' units. By default it's estimated, and
+  // samples of 3 to 12 significant digits are taken as rounded. Give 0 for exact data.
   noise: F64? = none,
 
   // The most poles to solve for. A real oscillation takes two, and any other tone takes one.
