@@ -80,7 +80,7 @@ sense, a tone's numbers would overflow, or the solver doesn't converge.
   huge amplitudes that cancel, so use their rates and `value_at`, and not their amplitudes.
 
 With a few tones, 10,000 samples take about 0.05 s, and a million take 8 s and 160 MB. Using all 64
-poles takes about ten times as long. Rounded readings take up to twice as long, and 190 MB.
+poles takes about ten times as long. A million rounded readings take about 12 s and 190 MB.
 
 ## Rounded readings
 
