@@ -22,6 +22,11 @@ pub fn find<T: Scalar>(samples: [T], steps: [Complex], limit: Size) -> Found {
     2 * result.poles.size <= samples.size and result.poles.size <= limit
   }
 
+  // A noisy record is searched only once. Searching it tilted can take many times as long.
+  claim before poles.find(_, _, _) {
+    every poles.find(_, _, _) returned earlier { not earlier.is_noisy }
+  }
+
   deviations = rounding.deviations(samples, steps)
   var clues = Clues { ..rounding.clues(samples), has_few_digits: true }
   clues.at_least = max(clues.at_least, rounding.white_level(deviations))

@@ -8,3 +8,10 @@ test "a constant, a square wave and a ramp show no rounding" {
   expect noise_level(List.filled_by(64, n => F64(n / 8 % 2))) == 0.0
   expect noise_level(List.filled_by(64, n => F64(n))) == 0.0
 }
+
+test "a complex sample's rounding combines that of its two parts, each with its own step" {
+  samples = [Complex { re: 30.0, im: 400.0 }, Complex { re: 60.0, im: 800.0 }]
+  found = deviations<Complex>(samples, [Complex { re: 3.0, im: 4.0 }, Complex { re: 0.0, im: 2.0 }])
+  expect found[0].is_near(5.0 / F64(12).sqrt(), 1e-15)
+  expect found[1].is_near(2.0 / F64(12).sqrt(), 1e-15)
+}

@@ -22,14 +22,15 @@ fn check_long_record(size: Size) {
   if not is_right { panic("a long record gave the wrong tone") }
 }
 
+fn written_to(volts: F64, digits: Int) -> F64 {
+  step = F64(10).pow(volts.abs().log10().floor() + 1.0 - F64(digits))
+  (volts / step).round() * step
+}
+
 // Dozens of readings in a row are equal, and their step changes with each power of ten.
 fn check_long_discharge(size: Size) {
   interval = 10.0 / F64(size)
-  readings = List.filled_by(size, n => {
-    volts = 5.0 * (-F64(n) * interval).exp()
-    step = F64(10).pow(volts.log10().floor() - 2.0)
-    (volts / step).round() * step
-  })
+  readings = List.filled_by(size, n => written_to(5.0 * (-F64(n) * interval).exp(), 3))
 
   analysis = tones.analyze(readings, interval)
   [tone] = analysis.tones else { panic("a long discharge gave {analysis.tones.size} tones") }
@@ -37,6 +38,31 @@ fn check_long_discharge(size: Size) {
     and tone.decay_rate.is_near(1.0, 0.001)
     and tone.amplitude.is_near(5.0, 0.005)
   if not is_right { panic("a long discharge gave the wrong tone") }
+}
+
+// Noise that's louder than the rounding needs one search, just as it does if its level is given. So
+// the two times are alike on any machine, where a second search would take six times as long.
+fn check_noisy_readings_are_fast(size: Size) {
+  var rng = random.new(1)
+  readings = List.filled_by(size, n => {
+    written_to(5.0 * (-10.0 * F64(n) / F64(size)).exp() + 0.001 * rng.normal(), 6)
+  })
+
+  // The best of several tries leaves out the moments when the machine was busy.
+  var estimated = F64.infinity(), given = F64.infinity()
+  for _ in 0..10 {
+    estimated = min(estimated, seconds_to_find_one_tone(readings, tones.Options {}))
+    given = min(given, seconds_to_find_one_tone(readings, tones.Options { noise: 0.001 }))
+  }
+
+  Console.print("noisy readings took {estimated} s, and {given} s with their noise given")
+  if estimated > 3.0 * given { panic("noisy readings were slow") }
+}
+
+fn seconds_to_find_one_tone(readings: [F64], options: tones.Options) -> F64 {
+  start = Clock.monotonic()
+  if tones.analyze(readings, 1.0, options).tones.size != 1 { panic("there should be one tone") }
+  (Clock.monotonic() - start).float_seconds()
 }
 
 // The README says about 1 in 1,000, and this allows 2.
@@ -55,5 +81,6 @@ fn check_false_alarms(size: Size) {
 fn main() {
   check_long_record(200_000)
   check_long_discharge(100_000)
+  check_noisy_readings_are_fast(10_000)
   for size in [4, 8, 20, 50] { check_false_alarms(size) }
 }

@@ -38,3 +38,12 @@ test "input that makes no sense is refused" {
   expect analyze_complex(samples + [Complex { re: 0.0, im: bad / 0.0 }], 1.0) fails :bad_sample(10)
   expect analyze_complex(samples, 1e-320) fails :out_of_range
 }
+
+// In real samples, two poles of like strength are taken for the halves of one oscillation.
+test "a limit on the poles can part two complex tones of like strength" {
+  waves = [Wave { frequency: 0.1, amplitude: 1.1 }, Wave { frequency: -0.3 }]
+  analysis = analyze_complex(complex_samples(waves, 110, 1.0), 1.0, Options { max_poles: 1 })
+
+  // The tone that's left out leaks into the other's amplitude, by 1 part in the 99 fitted samples.
+  expect are_near(analysis.tones, waves[..1], 0.01) and analysis.has_more
+}

@@ -1,6 +1,6 @@
 // Readings that are written to a few significant digits, so that their step follows their size.
 
-import tones { Options, Tone, analyze, analyze_complex }
+import tones { Complex, Options, Tone, analyze, analyze_complex }
 import ./signals { Wave, complex_readings, real_readings, real_samples }
 
 const capacitor = Wave { decay_rate: 1.0, amplitude: 5.0 }
@@ -30,6 +30,13 @@ test "ringing that's written to a few digits is one tone" {
 test "complex ringing with each part written to four digits is one tone" {
   wave = Wave { ..ringing, frequency: -8.0 }
   expect is_only(analyze_complex(complex_readings([wave], 300, 0.01, 4), 0.01).tones, wave)
+}
+
+test "the rounding of either part of complex readings isn't a tone, though the other part is 0" {
+  direction = each(Complex { re: 1.0, im: 0.0 }, Complex { re: 0.0, im: 1.0 })
+  readings = real_readings([capacitor], 100, 0.1, each(3, 4)).map(x => direction * x)
+  found = analyze_complex(readings, 0.1).tones
+  expect signals.are_near(found, [Wave { ..capacitor, phase: direction.angle() }], 0.005)
 }
 
 test "a growing oscillation that's written to four digits is one tone" {

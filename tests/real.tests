@@ -106,3 +106,15 @@ test "a limit on the poles keeps whole oscillations" {
   expect are_near(analysis.tones, waves[..max_poles / 2], 0.1)
   expect analysis.has_more == (max_poles < 4)
 }
+
+test "the given noise is in the samples' units, and hides only the tones that are under it" {
+  unit = each(1e-200, 1e-6, 1.0, 1e6, 1e200)
+  waves = [
+    Wave { frequency: 0.1, amplitude: unit },
+    Wave { frequency: 0.3, amplitude: unit / 100.0 },
+  ]
+  samples = real_samples(waves, 100, 1.0)
+  expect are_near(analyze(samples, 1.0, Options { noise: 0.008 * unit }).tones, waves, 1e-9)
+  expect are_near(analyze(samples, 1.0, Options { noise: 0.012 * unit }).tones, waves[..1], 0.001)
+  expect analyze(samples, 1.0, Options { noise: 1.2 * unit }).tones.is_empty()
+}
