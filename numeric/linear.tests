@@ -52,3 +52,12 @@ test "singular vectors are orthonormal eigenvectors of A A*, whatever the rank" 
     expect found[..j].all(other => other.value >= singular.value)
   }
 }
+
+test "columns that are nearly alike still come out orthogonal" {
+  var columns = List.filled_by(8, j => List.filled_by(12, i => 1.0 / F64(i + j + 1)))
+  _ = orthonormalize(edit columns)
+  for j, column in columns {
+    expect length(column).is_near(1.0, 1e-14)
+    expect columns[..j].all(other => dot(other, column).abs() < 1e-14)
+  }
+}

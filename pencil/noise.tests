@@ -33,3 +33,9 @@ test "more values are needed only if poles could hide among them" {
   expect flat.could_hide_poles(unknown, each(20, 50))
   expect not Strengths { ..flat, energy: 4000.0 }.could_hide_poles(unknown, 20)
 }
+
+test "the floor under which a value is rounding rises with the record's length" {
+  expect count(100, [1.0, 1e-10], :known(0.0)) == 2
+  expect count(1_000_000, [1.0, 1e-10], :known(0.0)) == 1
+  expect count(1_000_000, [1.0, 2e-9], :known(0.0)) == 2
+}

@@ -84,6 +84,23 @@ test "a faint tone that only the quiet end shows is found, and listed last" {
   expect is_close(found[0], capacitor) and is_close(found[1], hum, 0.05, radians: 0.03)
 }
 
+test "the quiet end shows a faint tone at any power of ten, and in imaginary readings" {
+  unit = each(1e-100, 1e100)
+  waves = [capacitor, hum].map(wave => Wave { ..wave, amplitude: unit * wave.amplitude })
+  readings = real_readings(waves, 100, 0.1, 3)
+  expect analyze(readings, 0.1).tones.size == 2
+
+  // As complex tones, the hum's mirror images stay apart.
+  found = analyze_complex(readings.map(x => Complex { re: 0.0, im: x }), 0.1).tones
+  expect found.size == 3 and found[1..].all(tone => tone.frequency.abs().is_near(2.1, 0.01))
+}
+
+test "readings that fall through 600 powers of ten are one exponential" {
+  readings = List.filled_by(121, n => F64.from_decimal(123, 298 - 5 * n))
+  wave = Wave { decay_rate: F64(1e5).ln(), amplitude: 1.23e300 }
+  expect is_only(analyze(readings, 1.0).tones, wave)
+}
+
 test "an offset at which the readings settle is found" {
   readings = real_readings([capacitor, Wave { amplitude: 0.00002 }], 400, 0.1, 3)
   found = analyze(readings, 0.1).tones

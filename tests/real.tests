@@ -118,3 +118,15 @@ test "the given noise is in the samples' units, and hides only the tones that ar
   expect are_near(analyze(samples, 1.0, Options { noise: 0.012 * unit }).tones, waves[..1], 0.001)
   expect analyze(samples, 1.0, Options { noise: 1.2 * unit }).tones.is_empty()
 }
+
+test "a tone that's no higher than the noise is found in a few hundred samples" {
+  waves = [Wave { frequency: 0.16, amplitude: 0.8 }]
+  found = analyze(with_noise(real_samples(waves, 200, 1.0), 1.0, each(0..4)), 1.0).tones
+  expect found.size == 1 and found[0].frequency.is_near(0.16, 0.003)
+}
+
+test "a faint tone in noise is found beside one that fades" {
+  waves = [Wave { frequency: 0.1, decay_rate: 0.05 }, Wave { frequency: 0.3, amplitude: 0.002 }]
+  found = analyze(with_noise(real_samples(waves, 100, 1.0), 0.001, each(0..4)), 1.0).tones
+  expect found.size == 2 and found[1].frequency.is_near(0.3, 0.003)
+}

@@ -1,6 +1,7 @@
 // Rounding is noise that fades with the signal, so it isn't white.
 
-import tones { analyze }
+import math { pi }
+import tones { Complex, analyze, analyze_complex }
 import ./signals { Wave, are_near, real_samples }
 
 test "a thermometer that settles at one reading still shows one exponential" {
@@ -39,4 +40,20 @@ test "single precision adds no tones to a signal that fades" {
 test "a faint tone in clean samples isn't taken for rounding" {
   waves = [Wave { frequency: 0.1, decay_rate: 0.02 }, Wave { frequency: 0.3, amplitude: 1e-10 }]
   expect are_near(analyze(real_samples(waves, 60, 1.0), 1.0).tones, waves, 1e-4)
+}
+
+test "single precision adds no tones to a signal that swells" {
+  waves = [Wave { frequency: 0.155, decay_rate: each(-0.1, -0.2, -0.7), phase: 0.3 }]
+  readings = real_samples(waves, 60, 1.0).map(x => F64(F32(x)))
+  expect are_near(analyze(readings, 1.0).tones, waves, 1e-5)
+}
+
+// A calibration factor hides the digits, so only the runs of equal readings show the rounding.
+test "neither stairs nor single precision add tones to imaginary readings" {
+  wave = Wave { decay_rate: 0.3, amplitude: 70.0 }
+  exact = real_samples([wave], 100, 1.0)
+  stairs = exact.map(x => (x * pi).round() / pi)
+  readings = if each(true, false) { stairs } else { exact.map(x => F64(F32(x))) }
+  found = analyze_complex(readings.map(x => Complex { re: 0.0, im: x }), 1.0).tones
+  expect are_near(found, [Wave { ..wave, phase: pi / 2.0 }], 0.005)
 }
