@@ -40,10 +40,13 @@ pub Tone is Equal
 // The tone's value at a time that's counted from the first sample.
 pub fn Tone.value_at(self, time: F64) -> F64 { @complex_value_at(time).re }
 
-pub fn Tone.complex_value_at(self, time: F64) -> Complex {
+pub fn Tone.complex_value_at(self, time: F64) -> Complex { @value_after(time, 1.0) }
+
+// The value after this many intervals. Their product is never formed, since it could overflow.
+fn Tone.value_after(self, count: F64, interval: F64) -> Complex {
   // The exponential alone could overflow where its product with the amplitude doesn't.
-  envelope = (@amplitude.ln() - @decay_rate * time).exp()
-  Complex.polar(envelope, tau * (@frequency * time) + @phase)
+  envelope = (@amplitude.ln() - @decay_rate * interval * count).exp()
+  Complex.polar(envelope, tau * (@frequency * interval * count) + @phase)
 }
 
 pub data Options {
@@ -87,10 +90,10 @@ pub data Check {
 // The sum of the tones at a time that's counted from the first sample.
 pub fn Analysis.value_at(self, time: F64) -> F64 { @complex_value_at(time).re }
 
-pub fn Analysis.complex_value_at(self, time: F64) -> Complex { sum_at(@tones, time) }
+pub fn Analysis.complex_value_at(self, time: F64) -> Complex { sum_after(@tones, time, 1.0) }
 
-fn sum_at(tones: [Tone], time: F64) -> Complex {
-  math.sum_of(tones, tone => tone.complex_value_at(time))
+fn sum_after(tones: [Tone], count: F64, interval: F64) -> Complex {
+  math.sum_of(tones, tone => tone.value_after(count, interval))
 }
 
 pub type Problem =
@@ -178,8 +181,10 @@ fn analyze_any<T: Scalar>(samples: [T], interval: F64, options: Options) -> Anal
 
   fitted = samples.size - held_back
   (tones, has_more) = find_tones(samples[..fitted], interval, options)
-  errors =
-    List.filled_by(samples.size, n => samples[n] - T.from_complex(sum_at(tones, F64(n) * interval)))
+  errors = List.filled_by(
+    samples.size,
+    n => samples[n] - T.from_complex(sum_after(tones, F64(n), interval)),
+  )
   check = Check {
     held_back,
     error: root_mean_square(errors[fitted..]),

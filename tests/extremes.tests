@@ -44,6 +44,12 @@ test "the scale of samples that are all imaginary doesn't matter" {
   expect are_near(analyze_complex(samples, 1.0).tones, [Wave { ..wave, phase: pi / 2.0 }], 1e-9)
 }
 
+test "the errors don't depend on the interval, even if the record's length overflows" {
+  samples = real_samples([Wave { frequency: 0.1, decay_rate: 0.02 }], 60, 1.0)
+  analysis = analyze(samples, each(1e-300, 1e307, 1e308))
+  expect analysis.fit_error < 1e-12 and analysis.check is some(check) and check.error < 1e-12
+}
+
 test "an amplitude that's too large for a float is refused, though every sample fits" {
   samples = List.filled_by(20, n => 1e308 * (2.0 * (-0.1 * F64(n)).exp() - (-0.2 * F64(n)).exp()))
   expect analyze(samples, 1.0) fails :out_of_range
