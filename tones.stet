@@ -3,6 +3,9 @@
 
 pub module
 
+// This covers every module of the package, and the library code that they call.
+must not panic
+
 import math { tau }
 import ./numeric/complex { Scalar }
 import ./numeric/scale { normalize, root_mean_square }
@@ -219,6 +222,8 @@ fn find_tones<T: Scalar>(samples: [T], interval: F64, options: Options) -> (List
 
 // The scaled samples were divided by 2^exponent, so only the others still have their digits.
 fn find_poles<T: Scalar>(samples: [T], scaled: [T], exponent: Int, options: Options) -> Found {
+  require samples.size > 0, scaled.size == samples.size, -1100 <= exponent <= 1100
+
   claim if succeeds { 2 * result.poles.size <= scaled.size }
 
   if options.noise is some(deviation) {

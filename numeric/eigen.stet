@@ -7,12 +7,16 @@ import ./linear { NoConvergence }
 // The matrix's rows. Its columns do as well, since transposing keeps the eigenvalues.
 type Matrix = List<List<Complex>>
 
+pub spec fn is_square(rows: [List<Complex>], size: Int) -> Bool {
+  rows.size == size and every row in rows { row.size == size }
+}
+
 // An eigenvalue usually takes about 3 steps, and a repeated one a few dozen.
 const max_steps = 1000
 
 // Returns every eigenvalue, as often as it's repeated, in no particular order.
 pub fn eigenvalues(take matrix: Matrix) -> List<Complex> {
-  require matrix.all(row => row.size == matrix.size)
+  proved require is_square(matrix, matrix.size)
 
   claim if succeeds { result.size == (old matrix).size }
 
@@ -22,7 +26,12 @@ pub fn eigenvalues(take matrix: Matrix) -> List<Complex> {
   reduce_to_hessenberg(edit rows)
 
   var found = List<Complex>()
-  for last in reverse 0..size { found.push(isolate(edit rows, last, negligible)) }
+  for last in reverse 0..size {
+    invariant is_square(rows, size)
+
+    found.push(isolate(edit rows, last, negligible))
+  }
+
   found
 }
 
@@ -38,8 +47,15 @@ fn Rotation.clearing(kept: Complex, cleared: Complex) -> Rotation {
 
 // Mixes rows i and i + 1, and then makes the inverse change to those columns, which keeps the
 // eigenvalues.
-fn Rotation.apply(self, edit rows: Matrix, i: Int) {
+fn Rotation.apply(self, edit rows: Matrix, i: Size) {
+  require i + 1 < rows.size
+  proved require is_square(rows, rows.size)
+
+  claim is_square(rows, (old rows).size)
+
   for k in 0..rows.size {
+    invariant is_square(rows, (old rows).size)
+
     (a, b) = (rows[i][k], rows[i + 1][k])
     rows[i][k] = @cosine.conj() * a + @sine.conj() * b
     rows[i + 1][k] = @cosine * b - @sine * a
@@ -53,23 +69,45 @@ fn Rotation.apply(self, edit rows: Matrix, i: Int) {
 }
 
 // Makes one entry zero, by mixing its row with the one above.
-fn clear_entry(edit rows: Matrix, row: Int, column: Int) {
+fn clear_entry(edit rows: Matrix, row: Size, column: Size) {
+  require 0 < row < rows.size, column < rows.size
+  proved require is_square(rows, rows.size)
+
+  claim is_square(rows, (old rows).size)
+
   Rotation.clearing(rows[row - 1][column], rows[row][column]).apply(edit rows, row - 1)
   rows[row][column] = Complex(0.0)
 }
 
 // Clears everything below the subdiagonal.
 fn reduce_to_hessenberg(edit rows: Matrix) {
+  proved require is_square(rows, rows.size)
+
+  claim is_square(rows, (old rows).size)
+
   size = rows.size
   for column in 0..size {
-    for row in reverse column + 2..size { clear_entry(edit rows, row, column) }
+    invariant is_square(rows, size)
+
+    for row in reverse column + 2..size {
+      invariant is_square(rows, size)
+
+      clear_entry(edit rows, row, column)
+    }
   }
 }
 
 // Iterates until row `last` has only its diagonal entry left, and returns that eigenvalue. The rows
 // after it have to be done already.
-fn isolate(edit rows: Matrix, last: Int, negligible: F64) -> Complex {
+fn isolate(edit rows: Matrix, last: Size, negligible: F64) -> Complex {
+  require last < rows.size
+  proved require is_square(rows, rows.size)
+
+  claim is_square(rows, (old rows).size)
+
   for step in 1..=max_steps {
+    invariant is_square(rows, (old rows).size)
+
     var first = last
     while first > 0 and rows[first][first - 1].abs() > negligible { first -= 1 }
     if first > 0 { rows[first][first - 1] = Complex(0.0) }
@@ -83,14 +121,21 @@ fn isolate(edit rows: Matrix, last: Int, negligible: F64) -> Complex {
     }
 
     Rotation.clearing(rows[first][first] - shift, rows[first + 1][first]).apply(edit rows, first)
-    for row in first + 2..=last { clear_entry(edit rows, row, row - 2) }
+    for row in first + 2..=last {
+      invariant is_square(rows, (old rows).size)
+
+      clear_entry(edit rows, row, row - 2)
+    }
   }
 
   fail NoConvergence {}
 }
 
 // Returns the eigenvalue of the 2 by 2 block that ends at `last` which is nearer to its last entry.
-fn wilkinson_shift(rows: Matrix, last: Int) -> Complex {
+fn wilkinson_shift(rows: Matrix, last: Size) -> Complex {
+  require 0 < last < rows.size
+  proved require is_square(rows, rows.size)
+
   corner = rows[last][last]
   half_gap = (rows[last - 1][last - 1] - corner) / 2.0
   product = rows[last - 1][last] * rows[last][last - 1]

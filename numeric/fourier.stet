@@ -8,6 +8,8 @@ pub type Fourier { twiddles: List<Complex> }
 
 // Prepares the smallest transform that has room for this many items.
 pub fn Fourier.new(room: Size) -> Fourier {
+  claim result.size() >= room
+
   var twiddles: List<Complex> = [Complex(1.0)]
   while twiddles.size < room {
     half = twiddles.size
@@ -45,7 +47,7 @@ pub fn Fourier.inverse(self, edit values: [Complex]) {
   require values.size == @size()
 
   var half = 1
-  while half < values.size {
+  while half <= values.size / 2 {
     twiddles = @twiddles[half..2 * half]
     for block in 0..values.size / (2 * half) {
       start = 2 * half * block

@@ -15,8 +15,22 @@ const dependent_below = 1e-14
 // Jacobi's method converges quadratically, and usually needs fewer than 10 sweeps.
 const max_sweeps = 100
 
+// Whether every column has this many rows.
+pub spec fn has_rows<T: Exact>(columns: [List<T>], rows: Int) -> Bool {
+  every column in columns { column.size == rows }
+}
+
+// The first column's size, or 0 if there is none.
+pub spec fn row_count<T: Exact>(columns: [List<T>]) -> Int {
+  if columns.size == 0 { 0 } else { columns[0].size }
+}
+
 // Conjugates `a`.
-pub simd fn dot<T: Scalar>(a: [T], b: [T]) -> T { math.sum_of_pairs(a, b, (x, y) => x.conj() * y) }
+pub simd fn dot<T: Scalar>(a: [T], b: [T]) -> T {
+  require a.size == b.size
+
+  math.sum_of_pairs(a, b, (x, y) => x.conj() * y)
+}
 
 pub fn length<T: Scalar>(vector: [T]) -> F64 { dot(vector, vector).real().sqrt() }
 
@@ -29,6 +43,9 @@ pub simd fn add_multiple<T: Scalar>(edit target: [T], factor: T, source: [T]) {
 // Returns the sum of the columns, each times its weight.
 pub fn combine<T: Scalar>(columns: [List<T>], weights: [T]) -> List<T> {
   require columns.size == weights.size, columns.size > 0
+  proved require has_rows(columns, row_count(columns))
+
+  claim result.size == row_count(columns)
 
   var sum = List.filled(columns[0].size, T(0.0))
   for j, column in columns { add_multiple(edit sum, weights[j], column) }
@@ -37,6 +54,10 @@ pub fn combine<T: Scalar>(columns: [List<T>], weights: [T]) -> List<T> {
 
 // Removes a vector's parts along some orthonormal columns, and returns how much of each it had.
 fn project_out<T: Scalar>(edit vector: [T], basis: [List<T>]) -> List<T> {
+  proved require has_rows(basis, vector.size)
+
+  claim result.size == basis.size
+
   var parts = List.filled(basis.size, T(0.0))
 
   // The second pass removes what rounding left in the first.
@@ -54,8 +75,18 @@ fn project_out<T: Scalar>(edit vector: [T], basis: [List<T>]) -> List<T> {
 // Replaces a matrix with the Q of its QR factorization, and returns R. A column that depends on
 // those before it becomes zero, and so does its row of R.
 pub fn orthonormalize<T: Scalar>(edit columns: [List<T>]) -> List<List<T>> {
+  spec rows = row_count(old columns)
+
+  proved require has_rows(columns, row_count(columns))
+
+  claim has_rows(columns, rows)
+  claim result.size == columns.size and has_rows(result, columns.size)
+
   var triangle = List<List<T>>()
   for j in 0..columns.size {
+    invariant has_rows(columns, rows)
+    invariant triangle.size == j and has_rows(triangle, columns.size)
+
     whole = length(columns[j])
     var parts = project_out(edit columns[j], columns[..j])
     rest = length(columns[j])
@@ -75,8 +106,19 @@ pub fn orthonormalize<T: Scalar>(edit columns: [List<T>]) -> List<List<T>> {
 
 // A factorized matrix, which can be fitted to any number of targets.
 pub type LeastSquares<T: Scalar> { basis: List<List<T>>, triangle: List<List<T>> }
+  claim @triangle.size == @basis.size and has_rows(@triangle, @basis.size)
+
+pub spec fn LeastSquares.has_shape(self, rows: Int, columns: Int) -> Bool {
+  has_rows(@basis, rows) and @basis.size == columns
+}
+
+pub spec fn LeastSquares.column_count(self) -> Int { @basis.size }
 
 pub fn LeastSquares.new(take columns: List<List<T>>) -> LeastSquares<T> {
+  proved require has_rows(columns, row_count(columns))
+
+  claim result.has_shape(row_count(old columns), (old columns).size)
+
   var basis = columns
   triangle = orthonormalize(edit basis)
   LeastSquares { basis, triangle }
@@ -85,6 +127,10 @@ pub fn LeastSquares.new(take columns: List<List<T>>) -> LeastSquares<T> {
 // Returns the weights that bring the columns' sum nearest to the target. A column that depends on
 // those before it gets a weight of 0.
 pub fn LeastSquares.solve(self, target: [T]) -> List<T> {
+  proved require @has_shape(target.size, @column_count())
+
+  claim result.size == @column_count()
+
   var rest = copy target
   var weights = project_out(edit rest, @basis)
   for j, column in reverse @triangle {
@@ -101,12 +147,22 @@ pub data Singular<T: Scalar> { value: F64, vector: List<T> }
 
 // Returns a singular value for each column, from the largest down.
 pub fn singular_values<T: Scalar>(take columns: List<List<T>>) -> List<Singular<T>> {
+  spec rows = row_count(old columns)
+
+  proved require has_rows(columns, row_count(columns))
+
+  claim if succeeds {
+    result.size == (old columns).size and every one in result { one.vector.size == rows }
+  }
+
   var basis = columns
   var triangle = orthonormalize(edit basis)
   rotate_until_orthogonal(edit triangle)
 
   var found = List<Singular<T>>()
-  for column in triangle {
+  for j, column in triangle {
+    invariant found.size == j and every one in found { one.vector.size == rows }
+
     value = length(column)
     direction = if value > 0.0 { column.map(x => x / value) } else { column }
     found.push(Singular { value, vector: combine(basis, direction) })
@@ -118,13 +174,23 @@ pub fn singular_values<T: Scalar>(take columns: List<List<T>>) -> List<Singular<
 
 // This is the one-sided Jacobi method, which keeps small singular values accurate.
 fn rotate_until_orthogonal<T: Scalar>(edit columns: [List<T>]) {
+  proved require has_rows(columns, columns.size)
+
+  claim has_rows(columns, columns.size)
+
   // Where the rank is short, some columns shrink forever and never become orthogonal.
   negligible = F64.epsilon().powi(2) * math.sum_of(columns, column => length(column))
 
   for _ in 0..max_sweeps {
+    invariant has_rows(columns, columns.size)
+
     var is_settled = true
     for q in 1..columns.size {
+      invariant has_rows(columns, columns.size)
+
       for p in 0..q {
+        invariant has_rows(columns, columns.size)
+
         if rotate_pair(edit columns[..q][p], edit columns[q], negligible) { is_settled = false }
       }
     }

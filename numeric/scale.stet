@@ -7,6 +7,7 @@ import ./linear
 // exponent too.
 pub fn normalize<T: Scalar>(values: [T]) -> (List<T>, Int) {
   claim result.0.size == values.size
+  claim -1100 <= result.1 <= 1100
 
   var largest = 0.0
   for x in values {

@@ -10,8 +10,14 @@ const most_digits = 12
 // are read.
 const digits_read = 14
 
+// These cover the rest of an Int's 19 digits.
+const powers_of_ten = [1, 10, 100, 1000, 10_000, 100_000]
+
 // The powers of ten of a number's first and last digits that aren't 0. For 45.2 they're 1 and -1.
-data Places { first: Int, last: Int }
+data Places { first: Power, last: Power }
+
+// A float's digits are all well inside this range.
+type Power = Int where -1000 <= it <= 1000
 
 // Returns the step that each part of each sample was rounded to, or none if the samples don't count
 // as rounded.
@@ -19,6 +25,8 @@ data Places { first: Int, last: Int }
 // A float keeps no trailing zeros, so each number is taken to have as many digits as the longest.
 // But none goes past the finest place that any has, which covers readings with a fixed step too.
 pub fn steps<T: Scalar>(samples: [T]) -> List<Complex>? {
+  claim if result is some(found) { found.size == samples.size }
+
   var longest = 0, finest = Int.max_value()
   for sample in samples {
     for part in [sample.to_complex().re, sample.to_complex().im] {
@@ -37,9 +45,9 @@ pub fn steps<T: Scalar>(samples: [T]) -> List<Complex>? {
 }
 
 // Only 0 rounds to 0, however few the significant digits are, so it has no step.
-fn step(number: F64, digit_count: Int, finest: Int) -> F64 {
+fn step(number: F64, longest: Size, finest: Int) -> F64 {
   places = Places.of(number) else return 0.0
-  F64.from_decimal(1, max(places.first + 1 - digit_count, finest))
+  F64.from_decimal(1, max(places.first + 1 - longest, finest))
 }
 
 // It's none for 0.
@@ -48,9 +56,11 @@ fn Places.of(number: F64) -> Places? {
 
   (all_digits, exponent) = try number.abs().decimal_digits()
   unread = max(0, length(all_digits) - digits_read)
-  unit = Int(10).pow(unread)
+  unit = powers_of_ten[unread]
   var digits = (all_digits + unit / 2) / unit, last = exponent + unread
   while digits >= 10 and digits % 10 == 0 {
+    invariant -400 <= last and last + digit_count(digits) <= 450
+
     digits /= 10
     last += 1
   }
@@ -59,11 +69,22 @@ fn Places.of(number: F64) -> Places? {
 }
 
 fn length(digits: Int) -> Int {
+  claim result == digit_count(digits)
+
   var count = 0, rest = digits
   while rest > 0 {
+    invariant count + digit_count(rest) == digit_count(digits)
+
     rest /= 10
     count += 1
   }
 
   count
+}
+
+spec fn digit_count(number: Int) -> Int {
+  claim result >= 0
+  claim if number <= Int.max_value() { result <= 19 } by { unfold digit_count(number) 20 }
+
+  if number <= 0 { 0 } else { 1 + digit_count(number / 10) }
 }

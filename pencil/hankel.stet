@@ -7,7 +7,7 @@
 import random
 import ../numeric/complex { Complex, Scalar }
 import ../numeric/fourier { Fourier }
-import ../numeric/linear { Singular }
+import ../numeric/linear { Singular, has_rows }
 
 // Each pass shrinks a vector's error by the square of how far its value stands above the noise.
 const refining_passes = 3
@@ -21,9 +21,13 @@ pub type Hankel<T: Scalar> {
   fourier: Fourier,
   spectrum: List<Complex>,
 }
+  claim 0 < @columns <= @rows and @rows + @columns - 1 <= @spectrum.size
+  claim @spectrum.size == @fourier.size()
 
 pub fn Hankel.new(samples: [T]) -> Hankel<T> {
   require samples.size > 0
+
+  claim result.columns == (samples.size + 1) / 2
 
   columns = (samples.size + 1) / 2
   var energy = 0.0
@@ -43,6 +47,10 @@ pub fn Hankel.new(samples: [T]) -> Hankel<T> {
 pub fn Hankel.strongest(self, count: Size) -> List<Singular<T>> {
   require count <= @columns
 
+  claim if succeeds {
+    result.size == count and every one in result { one.vector.size == @rows }
+  }
+
   // The seed is fixed so that the same samples always give the same answer.
   var rng = random.new(1)
   var block = List.filled_by(count, _ => List.filled_by(@columns, _ => T(rng.float() - 0.5)))
@@ -50,6 +58,8 @@ pub fn Hankel.strongest(self, count: Size) -> List<Singular<T>> {
 
   if count < @columns {
     for _ in 0..refining_passes {
+      invariant block.size == count and has_rows(block, @columns)
+
       for edit vector in block { vector = @times(vector) }
       _ = linear.orthonormalize(edit block)
       for edit vector in block { vector = @adjoint_times(vector) }
@@ -63,6 +73,10 @@ pub fn Hankel.strongest(self, count: Size) -> List<Singular<T>> {
 
 // Multiplies by the matrix, or by its transpose, whichever fits the vector.
 fn Hankel.times(self, vector: [T]) -> List<T> {
+  require vector.size == @columns or vector.size == @rows
+
+  claim result.size == @rows + @columns - vector.size
+
   var work = List.filled(@spectrum.size, Complex(0.0))
   for j, x in vector { work[vector.size - 1 - j] = x.to_complex() }
 
@@ -75,5 +89,9 @@ fn Hankel.times(self, vector: [T]) -> List<T> {
 }
 
 fn Hankel.adjoint_times(self, vector: [T]) -> List<T> {
+  require vector.size == @rows
+
+  claim result.size == @columns
+
   @times(vector.map(x => x.conj())).map(x => x.conj())
 }

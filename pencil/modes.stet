@@ -90,6 +90,8 @@ fn Mode.log_peak(self, size: Size) -> F64 { max(0.0, @growth * F64(size - 1)) }
 
 // Returns the mode's samples, scaled to a peak of 1 so that growth can't overflow, times a weight.
 fn Mode.samples<T: Scalar>(self, weight: Complex, size: Size) -> List<T> {
+  claim result.size == size
+
   log_peak = @log_peak(size)
   List.filled_by(size, n => {
     T.from_complex(weight * Complex.polar((@growth * F64(n) - log_peak).exp(), @turn * F64(n)))
@@ -109,7 +111,10 @@ pub fn fit<T: Scalar>(modes: [Mode], samples: [T], tilt: F64) -> List<Component>
 
   size = samples.size
   var columns = List<List<T>>()
-  for mode in modes {
+  for k, mode in modes {
+    invariant linear.has_rows(columns, size)
+    invariant columns.size == k + modes[..k].count(one => one.is_pair)
+
     columns.push(mode.tilted(tilt).samples<T>(Complex(1.0), size))
 
     // Real samples have real weights, so an oscillation needs a sine beside its cosine.
@@ -121,7 +126,9 @@ pub fn fit<T: Scalar>(modes: [Mode], samples: [T], tilt: F64) -> List<Component>
   weights = LeastSquares<T>.new(columns).solve(scale.tilted(samples, tilt))
 
   var components = List<Component>(), column = 0
-  for mode in modes {
+  for k, mode in modes {
+    invariant column == k + modes[..k].count(one => one.is_pair)
+
     var weight = weights[column].to_complex()
     if mode.is_pair { weight.im = weights[column + 1].real() }
     column += if mode.is_pair { 2 } else { 1 }

@@ -70,6 +70,7 @@ fn solve<T: Scalar>(
   limit: Size,
 ) -> Found {
   require strongest.size == strengths.values.size
+  proved require are_alike(strongest)
 
   claim if succeeds {
     2 * result.poles.size <= strengths.sample_count and result.poles.size <= limit
@@ -103,6 +104,7 @@ fn splits_pair(values: [F64], cut: Int) -> Bool {
 // between the halves, the stronger would come out alone, as a plain exponential that isn't there.
 fn ends_with_mirror<T: Scalar>(signal: [Singular<T>]) -> Bool {
   require signal.size >= 2
+  proved require are_alike(signal)
 
   last = signal.size - 1
   signal[last].value > signal[last - 1].value / mirror_ratio
@@ -113,9 +115,16 @@ fn ends_with_mirror<T: Scalar>(signal: [Singular<T>]) -> Bool {
 // The vectors span the sequences z^n. Moving on by one sample multiplies each of those by its z, so
 // the poles are the eigenvalues of the matrix that moves the vectors on.
 fn solve_pencil<T: Scalar>(signal: [Singular<T>]) -> List<Complex> {
+  proved require are_alike(signal)
+
   claim if succeeds { result.size == signal.size }
 
   earlier = LeastSquares<T>.new(signal.map(one => copy one.vector[..one.vector.size - 1]))
   shift = signal.map(one => earlier.solve(one.vector[1..]))
   eigen.eigenvalues(shift.map(column => column.map(x => x.to_complex())))
+}
+
+// Whether the vectors all have one size, which isn't 0.
+spec fn are_alike<T: Scalar>(signal: [Singular<T>]) -> Bool {
+  every one in signal { 0 < one.vector.size == signal[0].vector.size }
 }

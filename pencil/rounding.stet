@@ -59,6 +59,10 @@ fn distance<T: Scalar>(a: T, b: T) -> F64 { (a - b).to_complex().abs() }
 
 // Returns the standard deviation that each sample's rounding counts for, given its parts' steps.
 pub fn deviations<T: Scalar>(samples: [T], steps: [Complex]) -> List<F64> {
+  require steps.size == samples.size
+
+  claim result.size == samples.size
+
   re = part_deviations(samples.map(x => x.to_complex().re), steps.map(step => step.re))
   im = part_deviations(samples.map(x => x.to_complex().im), steps.map(step => step.im))
   List.filled_by(samples.size, n => re[n].hypot(im[n]))
@@ -67,6 +71,10 @@ pub fn deviations<T: Scalar>(samples: [T], steps: [Complex]) -> List<F64> {
 // An error is spread evenly over one step. It counts once for each time that it's repeated, along a
 // run of equal readings or in the cycles of a pattern, unless the signal has settled.
 fn part_deviations(readings: [F64], steps: [F64]) -> List<F64> {
+  require steps.size == readings.size
+
+  claim result.size == readings.size
+
   cycles = max(
     occurrences(
       readings,
@@ -83,6 +91,8 @@ fn part_deviations(readings: [F64], steps: [F64]) -> List<F64> {
   longest = runs.find_max_by(run => run.size)
   var repeats = List<F64>()
   for k, run in runs {
+    invariant repeats.size == runs[..k].sum(one => one.size)
+
     has_settled = longest == k and is_settled(run.size, readings.size)
     count = if has_settled { 0.0 } else { min(F64(max(run.size, cycles)), most_repeats) }
     repeats.grow_by(run.size, count)
