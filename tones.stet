@@ -136,11 +136,13 @@ pub fn analyze(samples: [F64], interval: F64, options: Options = Options {}) -> 
     every tone in result.tones { tone.frequency >= 0.0 }
   }
 
-  // An oscillation has four unknowns, and a plain or alternating exponential has two.
+  // Each pole brings two unknowns: itself and its weight.
   claim if succeeds {
-    2 * result.tones.size + 2 * result.tones.count(tone => oscillates(tone, interval))
-      <= fitted_count(samples.size, options)
+    2 * real_pole_count(result.tones, interval) <= fitted_count(samples.size, options)
   }
+
+  claim if succeeds { real_pole_count(result.tones, interval) <= options.max_poles }
+  claim if succeeds { checks_the_rest(result, samples.size, options) }
 
   analyze_any(samples, interval, options)
 }
@@ -163,15 +165,42 @@ pub fn analyze_complex(samples: [Complex], interval: F64, options: Options = Opt
     4 * result.tones.size <= 2 * fitted_count(samples.size, options)
   }
 
+  claim if succeeds { result.tones.size <= options.max_poles }
+  claim if succeeds { checks_the_rest(result, samples.size, options) }
+
   analyze_any(samples, interval, options)
+}
+
+// The held-back samples have no say. Two records that differ only in those get the same tones.
+pub proof fn held_back_samples_have_no_say(a: [F64], b: [F64], interval: F64, options: Options) {
+  require differ_only_when_held_back(a, b, options)
+
+  claim if analyze(a, interval, options) returns first
+      and analyze(b, interval, options) returns second {
+    have_same_tones(first, second)
+  }
+}
+
+pub proof fn held_back_complex_samples_have_no_say(
+  a: [Complex],
+  b: [Complex],
+  interval: F64,
+  options: Options,
+) {
+  require differ_only_when_held_back(a, b, options)
+
+  claim if analyze_complex(a, interval, options) returns first
+      and analyze_complex(b, interval, options) returns second {
+    have_same_tones(first, second)
+  }
 }
 
 fn analyze_any<T: Scalar>(samples: [T], interval: F64, options: Options) -> Analysis fails Problem {
   // The held-back samples have no say in the tones.
   claim if succeeds {
     identical(
-      result.tones,
-      find_tones(samples[..fitted_count(samples.size, options)], interval, options).0,
+      (result.tones, result.has_more),
+      find_tones(samples[..fitted_count(samples.size, options)], interval, options),
     )
   }
 
@@ -202,7 +231,7 @@ fn analyze_any<T: Scalar>(samples: [T], interval: F64, options: Options) -> Anal
 fn find_tones<T: Scalar>(samples: [T], interval: F64, options: Options) -> (List<Tone>, Bool)
     fails Problem {
   claim if succeeds and T.is_real() and interval > 0.0 {
-    2 * result.0.size + 2 * result.0.count(tone => oscillates(tone, interval)) <= samples.size
+    real_pole_count(result.0, interval) <= min(samples.size / 2, options.max_poles)
   }
 
   if samples.all(x => x.to_complex().is_zero()) { return ([], false) }
@@ -224,7 +253,7 @@ fn find_tones<T: Scalar>(samples: [T], interval: F64, options: Options) -> (List
 fn find_poles<T: Scalar>(samples: [T], scaled: [T], exponent: Int, options: Options) -> Found {
   require samples.size > 0, scaled.size == samples.size, -1100 <= exponent <= 1100
 
-  claim if succeeds { 2 * result.poles.size <= scaled.size }
+  claim if succeeds { result.poles.size <= min(scaled.size / 2, options.max_poles) }
 
   if options.noise is some(deviation) {
     poles.find(scaled, :known(deviation.ldexp(-exponent)), options.max_poles)
@@ -286,6 +315,26 @@ spec fn is_valid_request(sample_count: Int, interval: F64, options: Options) -> 
 
 spec fn fitted_count(sample_count: Int, options: Options) -> Int {
   if options.held_back is some(count) { sample_count - count } else { 9 * sample_count / 10 }
+}
+
+// Whether there's a check on just the samples that weren't fitted, if there are any.
+spec fn checks_the_rest(analysis: Analysis, sample_count: Int, options: Options) -> Bool {
+  rest = sample_count - fitted_count(sample_count, options)
+  if analysis.check is some(check) { check.held_back == rest and rest > 0 } else { rest == 0 }
+}
+
+spec fn differ_only_when_held_back<T: Exact>(a: [T], b: [T], options: Options) -> Bool {
+  fitted = fitted_count(a.size, options)
+  a.size == b.size and fitted >= 0 and identical(a[..fitted], b[..fitted])
+}
+
+spec fn have_same_tones(a: Analysis, b: Analysis) -> Bool {
+  identical(a.tones, b.tones) and a.has_more == b.has_more
+}
+
+// An oscillation takes two poles, and a plain or alternating exponential takes one.
+spec fn real_pole_count(tones: [Tone], interval: F64) -> Int {
+  tones.size + tones.count(tone => oscillates(tone, interval))
 }
 
 spec fn oscillates(tone: Tone, interval: F64) -> Bool {
