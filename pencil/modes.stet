@@ -34,37 +34,105 @@ fn growth_of(ratio: F64) -> F64 {
   if growth.abs() < steady_below { 0.0 } else { growth }
 }
 
-// Returns the modes of a real signal, whose poles are either real or in conjugate pairs. Rounding
-// blurs both, so a pole is real if it's nearer to its own mirror image than any other pole is.
+// Returns the modes of a real signal, whose poles are either real or in conjugate pairs.
 pub fn merge_mirrors(poles: [Complex]) -> List<Mode> {
-  // No pole is lost or used twice.
   claim result.size + result.count(mode => mode.is_pair) == poles.size
   claim every mode in result { mode.is_real() }
 
-  var left = copy poles, merged = List<Mode>()
+  group_mirrors(poles).map(group => group.mode())
+}
+
+// The poles that make up one tone of a real signal.
+type Group = lone(Complex) | mirrors(Complex, Complex)
+
+fn Group.mode(self) -> Mode {
+  claim result.is_real() and result.is_pair == (self is :mirrors(_, _))
+
+  match self {
+    :lone(pole) => Mode {
+      growth: growth_of(pole.re.abs()),
+      turn: if pole.re < 0.0 { pi } else { 0.0 },
+    }
+    :mirrors(pole, other) => {
+      mean = (other + pole.conj()) / 2.0
+      Mode { growth: growth_of(mean.abs()), turn: mean.angle().abs(), is_pair: true }
+    }
+  }
+}
+
+// Rounding blurs both real poles and pairs, so a pole is real if it's nearer to its own mirror
+// image than any other pole is.
+fn group_mirrors(poles: [Complex]) -> List<Group> {
+  // No pole is lost or used twice.
+  claim every pole: Complex {
+    result.sum(group => group.count_of(pole)) == poles.count_of(pole)
+  }
+
+  claim result.size + result.count(group => group is :mirrors(_, _)) == poles.size
+
+  // Only mirror images are merged, and none are left apart.
+  claim every group in result {
+    if group is :mirrors(pole, other) { is_mirrored_by(pole, other) }
+  }
+
+  claim has_no_lone_mirrors(result)
+
+  var left = copy poles, groups = List<Group>()
   while left.pop() is some(pole) {
-    invariant left.size + merged.size + merged.count(mode => mode.is_pair) == poles.size
+    invariant every one: Complex {
+      left.count_of(one) + groups.sum(group => group.count_of(one)) == poles.count_of(one)
+    }
+
+    invariant left.size + groups.size + groups.count(group => group is :mirrors(_, _)) == poles.size
+    invariant every group in groups {
+      if group is :lone(one) {
+        every other in left { not is_mirrored_by(one, other) }
+      }
+    }
+
+    invariant has_no_lone_mirrors(groups)
 
     mirror = pole.conj()
     nearest = left.find_min_by(other => (other - mirror).abs())
     if nearest is some(k) and (left[k] - mirror).abs() < (pole - mirror).abs() {
-      mean = (left.swap_remove(k) + mirror) / 2.0
-      merged.push(Mode { growth: growth_of(mean.abs()), turn: mean.angle().abs(), is_pair: true })
+      groups.push(:mirrors(pole, left.swap_remove(k)))
     } else {
-      merged.push(Mode {
-        growth: growth_of(pole.re.abs()),
-        turn: if pole.re < 0.0 { pi } else { 0.0 },
-      })
+      groups.push(:lone(pole))
     }
   }
 
-  merged
+  groups
+}
+
+spec fn Group.count_of(self, pole: Complex) -> Int {
+  match self {
+    :lone(one) => Int(identical(one, pole))
+    :mirrors(one, other) => Int(identical(one, pole)) + Int(identical(other, pole))
+  }
+}
+
+spec fn is_mirrored_by(pole: Complex, other: Complex) -> Bool {
+  (other - pole.conj()).abs() < (pole - pole.conj()).abs()
+}
+
+spec fn has_no_lone_mirrors(groups: [Group]) -> Bool {
+  every k in 0..groups.size {
+    every j in 0..k {
+      not (groups[j] is :lone(pole) and groups[k] is :lone(other) and is_mirrored_by(pole, other))
+    }
+  }
 }
 
 // A repeated pole, as in critical damping or a ramp, stands for n * z^n. The difference of two
 // close modes can match that, but not of two equal ones. Rounding usually splits such a pole, and
 // this splits those that it left together.
 pub fn split_repeats(modes: [Mode], size: Size) -> List<Mode> {
+  // Only growths change, so no oscillation takes another's place.
+  claim every turn: F64 {
+    result.count(mode => identical(mode.turn, turn))
+      == modes.count(mode => identical(mode.turn, turn))
+  }
+
   claim result.size == modes.size
   claim result.count(mode => mode.is_pair) == modes.count(mode => mode.is_pair)
   claim if modes.all(mode => mode.is_real()) { result.all(mode => mode.is_real()) }
@@ -105,6 +173,11 @@ pub data Component { mode: Mode, log_amplitude: F64, phase: F64, strength: F64 }
 // Fits all the modes together by least squares, with sample n weighted by exp(tilt * n), and
 // returns them from the strongest down. A mode that adds nothing to the others is left out.
 pub fn fit<T: Scalar>(modes: [Mode], samples: [T], tilt: F64) -> List<Component> {
+  // No mode is used twice.
+  claim every mode: Mode {
+    result.count(one => identical(one.mode, mode)) <= modes.count_of(mode)
+  }
+
   claim result.size <= modes.size
   claim result.count(component => component.mode.is_pair) <= modes.count(mode => mode.is_pair)
   claim if modes.all(mode => mode.is_real()) { result.all(component => component.mode.is_real()) }
