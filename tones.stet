@@ -114,7 +114,7 @@ Problem is Shown {
       :bad_noise => "the noise level has to be finite and not negative"
       :bad_sample(index) => "the sample at index {index} isn't finite"
       :too_many_held_back => "more samples are to be held back than there are"
-      :out_of_range => "a tone's numbers are too large for a float: use other units"
+      :out_of_range => "a tone's numbers don't fit in a float: use other units"
       :no_convergence => "the solver didn't converge"
     }
   }
@@ -131,9 +131,9 @@ pub fn analyze(samples: [F64], interval: F64, options: Options = Options {}) -> 
   claim if is_valid { succeeds or fails :out_of_range or fails :no_convergence } else { fails }
   claim if is_valid and samples.all(x => x == 0.0) { succeeds and result.tones.is_empty() }
 
-  // A tone's mirror image would have the opposite frequency.
+  // An oscillation is listed once: not again at the opposite frequency, and not again at its own.
   claim if succeeds {
-    every tone in result.tones { tone.frequency >= 0.0 }
+    has_no_repeats(result.tones) and every tone in result.tones { tone.frequency >= 0.0 }
   }
 
   // Each pole brings two unknowns: itself and its weight.
@@ -159,6 +159,8 @@ pub fn analyze_complex(samples: [Complex], interval: F64, options: Options = Opt
   claim if is_valid and samples.all(z => z.re == 0.0 and z.im == 0.0) {
     succeeds and result.tones.is_empty()
   }
+
+  claim if succeeds { has_no_repeats(result.tones) }
 
   // A tone has four unknowns, and a complex sample gives two numbers.
   claim if succeeds {
@@ -230,6 +232,7 @@ fn analyze_any<T: Scalar>(samples: [T], interval: F64, options: Options) -> Anal
 // Returns the tones, and whether there were more poles than the options allow.
 fn find_tones<T: Scalar>(samples: [T], interval: F64, options: Options) -> (List<Tone>, Bool)
     fails Problem {
+  claim succeeds or fails :out_of_range or fails :no_convergence
   claim if succeeds and T.is_real() and interval > 0.0 {
     real_pole_count(result.0, interval) <= min(samples.size / 2, options.max_poles)
   }
@@ -267,7 +270,8 @@ fn find_poles<T: Scalar>(samples: [T], scaled: [T], exponent: Int, options: Opti
 fn tones_of(components: [Component], interval: F64, exponent: Int) -> List<Tone> fails Problem {
   spec is_real = interval > 0.0 and components.all(one => one.mode.is_real())
 
-  claim if succeeds { result.size == components.size }
+  claim succeeds or fails :out_of_range
+  claim if succeeds { result.size == components.size and has_no_repeats(result) }
   claim if succeeds and is_real {
     result.all(tone => tone.frequency >= 0.0)
       and result.count(tone => oscillates(tone, interval))
@@ -282,10 +286,18 @@ fn tones_of(components: [Component], interval: F64, exponent: Int) -> List<Tone>
           <= components[..k].count(one => one.mode.is_pair)
     }
 
-    tones.push(Tone.of(component, interval, exponent))
+    tone = Tone.of(component, interval, exponent)
+
+    // Repeated modes were split, so this takes an interval so long that the rates underflow.
+    if tones.any(other => other.has_rates_of(tone)) { fail :out_of_range }
+    tones.push(tone)
   }
 
   tones
+}
+
+fn Tone.has_rates_of(self, other: Tone) -> Bool {
+  @frequency == other.frequency and @decay_rate == other.decay_rate
 }
 
 // Puts a component in the user's units. Its samples had been divided by 2^exponent.
@@ -330,6 +342,14 @@ spec fn differ_only_when_held_back<T: Exact>(a: [T], b: [T], options: Options) -
 
 spec fn have_same_tones(a: Analysis, b: Analysis) -> Bool {
   identical(a.tones, b.tones) and a.has_more == b.has_more
+}
+
+spec fn has_no_repeats(tones: [Tone]) -> Bool {
+  every k in 0..tones.size {
+    every j in 0..k {
+      tones[j].frequency != tones[k].frequency or tones[j].decay_rate != tones[k].decay_rate
+    }
+  }
 }
 
 // An oscillation takes two poles, and a plain or alternating exponential takes one.
