@@ -98,6 +98,26 @@ only at the record's quiet end, where the steps are finer.
 - Pass the readings as they were written. Multiplying by a calibration factor, subtracting a mean or
   storing them in single precision hides their digits.
 
+### Meters that change range within a decade
+
+**The rule doesn't cover these, and their readings often give false tones.** A 1,999-count meter
+shows 1.999 and then 2.00. The rule takes both to have four digits, so from 2 to 10 it expects a tenth
+of the real rounding. Nearly half of drawn records then get a false tone, and 5 exp(-t), read 100
+times 0.1 s apart, comes back as five. Meters of 4,000 or 6,000 counts change range in the same way.
+
+Round every reading to the meter's shorter count of digits, which here is three, before you pass it:
+
+```stet
+fn to_three_digits(reading: F64) -> F64 {
+  if reading == 0.0 { return 0.0 }
+  step = F64(10).pow(reading.abs().log10().floor() - 2.0)
+  (reading / step).round() * step
+}
+```
+
+Or set `noise` to the coarsest step in the record, such as 0.01, or to the real noise if that's
+more. That also hides any faint tone that only the finer ranges show.
+
 ## What's proved
 
 - Real samples never give a negative frequency, so no tone comes with its mirror image.

@@ -5,14 +5,14 @@ import math { tau }
 import random { Rng }
 import tones { Complex, Tone }
 
-type Kind = ordinary | fading_and_growing | steep | faint | periodic | noisy
+type Kind = ordinary | fading_and_growing | steep | faint | periodic | noisy | changing_range
 
 // Time is counted in samples.
 data Wave { frequency: F64, decay_rate: F64, amplitude: F64, phase: F64 }
 
 fn Wave.envelope(self, n: Int) -> F64 { @amplitude * (-@decay_rate * F64(n)).exp() }
 
-data Record { waves: List<Wave>, size: Size, digits: Int, is_real: Bool, noise: F64 }
+data Record { kind: Kind, waves: List<Wave>, size: Size, digits: Int, is_real: Bool, noise: F64 }
 
 // Each power of ten is as likely as any other.
 fn spread(edit rng: Rng, low: F64, high: F64) -> F64 { low * (high / low).pow(rng.float()) }
@@ -30,7 +30,7 @@ fn Record.draw(edit rng: Rng, kind: Kind, digits: Int) -> Record {
     var decay_rate = direction * 12.0 * rng.float() / F64(size)
     var peak = spread(edit rng, 0.1, 1.0)
     match kind {
-      :ordinary | :noisy => {}
+      :ordinary | :noisy | :changing_range => {}
       :fading_and_growing => if rng.chance(0.5) { decay_rate = -decay_rate }
       :steep => decay_rate = direction * spread(edit rng, 0.005, 0.4)
       :faint => if k > 0 { peak = spread(edit rng, 0.001 * last_digit, 0.1) }
@@ -49,7 +49,7 @@ fn Record.draw(edit rng: Rng, kind: Kind, digits: Int) -> Record {
   })
 
   noise = if kind == :noisy { scale * last_digit * spread(edit rng, 1e-4, 10.0) } else { 0.0 }
-  Record { waves, size, digits, is_real, noise }
+  Record { kind, waves, size, digits, is_real, noise }
 }
 
 fn Record.step_at(self, number: F64) -> F64 {
@@ -58,9 +58,19 @@ fn Record.step_at(self, number: F64) -> F64 {
 
 // As in a user's own arithmetic, this may miss the float that's nearest to the decimal.
 fn Record.read(self, edit rng: Rng, exact: F64) -> F64 {
-  number = exact + @noise * rng.normal()
-  if number == 0.0 { 0.0 } else { (number / @step_at(number)).round() * @step_at(number) }
+  var number = exact + @noise * rng.normal()
+  if number == 0.0 { return 0.0 }
+
+  // Such a meter shows one more digit after a leading 1, and the README says to round that away.
+  if @kind == :changing_range
+      and number.abs() / @step_at(number) < 2.0 * F64(10).powi(@digits - 1) {
+    number = rounded(number, @step_at(number) / 10.0)
+  }
+
+  rounded(number, @step_at(number))
 }
+
+fn rounded(number: F64, step: F64) -> F64 { (number / step).round() * step }
 
 fn Record.analyze(self, edit rng: Rng) -> List<Tone> {
   readings = List.filled_by(@size, n => {

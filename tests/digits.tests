@@ -1,7 +1,7 @@
 // Readings that are written to a few significant digits, so that their step follows their size.
 
 import tones { Complex, Options, Tone, analyze, analyze_complex }
-import ./signals { Wave, complex_readings, real_readings, real_samples }
+import ./signals { Wave, complex_readings, real_readings, real_samples, written_to }
 
 const capacitor = Wave { decay_rate: 1.0, amplitude: 5.0 }
 const ringing = Wave { frequency: 8.0, decay_rate: 3.0, amplitude: 2.0, phase: 0.5 }
@@ -20,6 +20,23 @@ fn is_only(found: [Tone], wave: Wave) -> Bool { found.size == 1 and is_close(fou
 test "a capacitor on an autoranging meter is one exponential, at any power of ten" {
   wave = Wave { ..capacitor, amplitude: each(5.0, 0.000005, 5e-290, 5e300) }
   expect is_only(analyze(real_readings([wave], 100, 0.1, each(3, 4)), 0.1).tones, wave)
+}
+
+// This is the README's own function.
+fn to_three_digits(reading: F64) -> F64 {
+  if reading == 0.0 { return 0.0 }
+  step = F64(10).pow(reading.abs().log10().floor() - 2.0)
+  (reading / step).round() * step
+}
+
+test "a 1,999-count meter shows one exponential, if the README's advice is followed" {
+  shown = real_samples([capacitor], 100, 0.1).map(volts => {
+    leading = volts / F64(10).pow(volts.log10().floor())
+    written_to(volts, if leading < 1.9995 { 4 } else { 3 })
+  })
+
+  expect is_only(analyze(shown.map(reading => to_three_digits(reading)), 0.1).tones, capacitor)
+  expect is_only(analyze(shown, 0.1, Options { noise: 0.01 }).tones, capacitor)
 }
 
 test "ringing that's written to a few digits is one tone" {
