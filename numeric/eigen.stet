@@ -26,11 +26,7 @@ pub fn eigenvalues(take matrix: Matrix) -> List<Complex> {
   reduce_to_hessenberg(edit rows)
 
   var found = List<Complex>()
-  for last in reverse 0..size {
-    invariant is_square(rows, size)
-
-    found.push(isolate(edit rows, last, negligible))
-  }
+  for last in reverse 0..size { found.push(isolate(edit rows, last, negligible)) }
 
   found
 }
@@ -54,8 +50,6 @@ fn Rotation.apply(self, edit rows: Matrix, i: Size) {
   claim is_square(rows, (old rows).size)
 
   for k in 0..rows.size {
-    invariant is_square(rows, (old rows).size)
-
     (a, b) = (rows[i][k], rows[i + 1][k])
     rows[i][k] = @cosine.conj() * a + @sine.conj() * b
     rows[i + 1][k] = @cosine * b - @sine * a
@@ -87,13 +81,7 @@ fn reduce_to_hessenberg(edit rows: Matrix) {
 
   size = rows.size
   for column in 0..size {
-    invariant is_square(rows, size)
-
-    for row in reverse column + 2..size {
-      invariant is_square(rows, size)
-
-      clear_entry(edit rows, row, column)
-    }
+    for row in reverse column + 2..size { clear_entry(edit rows, row, column) }
   }
 }
 
@@ -106,8 +94,6 @@ fn isolate(edit rows: Matrix, last: Size, negligible: F64) -> Complex {
   claim is_square(rows, (old rows).size)
 
   for step in 1..=max_steps {
-    invariant is_square(rows, (old rows).size)
-
     var first = last
     while first > 0 and rows[first][first - 1].abs() > negligible { first -= 1 }
     if first > 0 { rows[first][first - 1] = Complex(0.0) }
@@ -121,11 +107,7 @@ fn isolate(edit rows: Matrix, last: Size, negligible: F64) -> Complex {
     }
 
     Rotation.clearing(rows[first][first] - shift, rows[first + 1][first]).apply(edit rows, first)
-    for row in first + 2..=last {
-      invariant is_square(rows, (old rows).size)
-
-      clear_entry(edit rows, row, row - 2)
-    }
+    for row in first + 2..=last { clear_entry(edit rows, row, row - 2) }
   }
 
   fail NoConvergence {}

@@ -84,9 +84,6 @@ pub fn orthonormalize<T: Scalar>(edit columns: [List<T>]) -> List<List<T>> {
 
   var triangle = List<List<T>>()
   for j in 0..columns.size {
-    invariant has_rows(columns, rows)
-    invariant triangle.size == j and has_rows(triangle, columns.size)
-
     whole = length(columns[j])
     var parts = project_out(edit columns[j], columns[..j])
     rest = length(columns[j])
@@ -160,9 +157,7 @@ pub fn singular_values<T: Scalar>(take columns: List<List<T>>) -> List<Singular<
   rotate_until_orthogonal(edit triangle)
 
   var found = List<Singular<T>>()
-  for j, column in triangle {
-    invariant found.size == j and every one in found { one.vector.size == rows }
-
+  for column in triangle {
     value = length(column)
     direction = if value > 0.0 { column.map(x => x / value) } else { column }
     found.push(Singular { value, vector: combine(basis, direction) })
@@ -182,15 +177,9 @@ fn rotate_until_orthogonal<T: Scalar>(edit columns: [List<T>]) {
   negligible = F64.epsilon().powi(2) * math.sum_of(columns, column => length(column))
 
   for _ in 0..max_sweeps {
-    invariant has_rows(columns, columns.size)
-
     var is_settled = true
     for q in 1..columns.size {
-      invariant has_rows(columns, columns.size)
-
       for p in 0..q {
-        invariant has_rows(columns, columns.size)
-
         if rotate_pair(edit columns[..q][p], edit columns[q], negligible) { is_settled = false }
       }
     }

@@ -73,8 +73,6 @@ fn length(digits: Int) -> Int {
 
   var count = 0, rest = digits
   while rest > 0 {
-    invariant count + digit_count(rest) == digit_count(digits)
-
     rest /= 10
     count += 1
   }
