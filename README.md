@@ -62,7 +62,7 @@ A third argument sets options, as in `tones.Options { noise: 0.05, held_back: 20
 | `max_poles` | 64 | The most poles to solve for. A real oscillation takes two, and any other tone one. |
 
 A call fails with a `tones.Problem` if a sample isn't finite, the interval or an option makes no
-sense, a tone's numbers would overflow, or the solver doesn't converge.
+sense, a tone's numbers don't fit in a float, or the solver doesn't converge.
 
 ## Getting good answers
 
@@ -76,6 +76,8 @@ sense, a tone's numbers would overflow, or the solver doesn't converge.
   tail of noise can hide a short tone.
 - In noise, a steady tone's decay rate lands a little to either side of 0, so look at its size as
   well as at `is_growing`.
+- If `has_more` is true, the tones that were left out distort the rest, badly so if they're of like
+  strength. Raise `max_poles`.
 - Critical damping or a ramp isn't a sum of distinct tones. It's matched by nearly equal ones with
   huge amplitudes that cancel, so use their rates and `value_at`, and not their amplitudes.
 
@@ -120,21 +122,43 @@ more. That also hides any faint tone that only the finer ranges show.
 
 ## What's proved
 
-- Real samples never give a negative frequency, so no tone comes with its mirror image.
-- The tones never have more unknowns than the fitted samples have numbers.
-- A tone is flagged as growing exactly when its decay rate is negative.
+Of both `analyze` and `analyze_complex`, for every input:
+
+- No call panics, and every analysis ends. Running out of memory isn't covered.
+- Bad input is refused. Good input can fail only as `out_of_range` or `no_convergence`, but that
+  those are rare is only tested.
 - A signal of all zeros gives an empty list.
-- The tones are worked out without the held-back samples.
-- Bad input is refused, and good input can fail only by overflow or by not converging. Every
-  analysis ends.
+- The tones never have more unknowns than the fitted samples have numbers, and never take more poles
+  than `max_poles`.
+- A tone is flagged as growing exactly when its decay rate is negative.
+- If two records differ only in their held-back samples, and both are analyzed, they get the same
+  tones and the same `has_more`. `check.held_back` is the number of samples that weren't fitted.
+- Real samples never give a negative frequency.
 
-That a tone's numbers are finite is checked on every call, as are the solver's remaining indexes.
+Of the steps inside:
 
-The numerical work is only tested: that the solver converges, that the tones are the signal's own,
-that the right poles are merged, and that the count and the errors are right. The tests use signals
-made from the formula above, and compare the fast linear algebra with plain versions. White noise
-alone gives a tone in about 1 record of 1,000.
+- For real samples, each pole that the solver finds goes into exactly one tone's group, alone or
+  with its mirror image. No two that are left alone are mirror images, and the fit uses each group at
+  most once. A pole counts as another's mirror image if it's nearer to the exact one than that other
+  is. The proof stops there: a solver that found one oscillation twice, at slightly different rates,
+  would meet it.
+- Rounded readings in which the first search finds louder noise aren't searched again.
+
+## What's checked on every call
+
+A tone's numbers are finite, and no two tones have both the same frequency and the same decay rate.
+A call that would break either rule fails as `out_of_range`. It's proved that no answer gets past
+these checks.
+
+## What's only tested
+
+All the numerical work: that the solver converges, that the tones are the signal's own, that a
+group's poles give the right frequency and decay rate, and that the count, the order, `has_more` and
+the errors are right. So are the effect of `noise`, and `value_at`. The tests use signals made from
+the formula above, and compare the fast linear algebra with plain versions. White noise alone gives
+a tone in about 1 record of 1,000.
 
 Telling rounding from tones is only tested too. Of drawn records with one to three tones, 40 to 1,000
 samples and 3 to 10 digits, at most 1 in 100 gets a false tone, and at most 1 in 100 loses a tone
-that's five steps high in a tenth of the samples, and in 12 or more.
+that's five steps high in a tenth of the samples, and in 12 or more. The same holds for a meter
+that changes range at a leading 2, once its readings are rounded to the shorter count.
