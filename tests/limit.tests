@@ -46,3 +46,16 @@ test "a limit of one keeps a plain exponential" {
   analysis = analyze(real_samples(waves, 60, 1.0), 1.0, Options { max_poles: 1 })
   expect are_near(analysis.tones, waves[..1], 0.01) and analysis.has_more
 }
+
+test "a limit between oscillations of like strength keeps a true one in a short record" {
+  waves = [Wave { frequency: 0.1, amplitude: 1.1 }, Wave { frequency: 0.3 }]
+  analysis = analyze(real_samples(waves, 60, 1.0), 1.0, Options { max_poles: each(2, 3) })
+  expect are_near(analysis.tones, waves[..1], 1e-9) and analysis.has_more
+}
+
+test "the default limit keeps the strongest 64 of a few more tones" {
+  set_time_limit(120s)
+  waves = comb(68)
+  analysis = analyze_complex(complex_samples(waves, 170, 1.0), 1.0)
+  expect are_near(analysis.tones, waves[..64], 1e-8) and analysis.has_more
+}
