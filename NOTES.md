@@ -35,5 +35,6 @@ None.
   to stand about 20 times above the noise. Single precision's errors look like such tones, and a few
   still get through if the signal falls by half or more with each sample. In rounded readings whose
   step differs between the two ends, about 5 times is enough.
-- The search looks only 8 poles past `max_poles`, or past 64 if that's more. A short record with more
-  poles than that, of like strength, looks like noise, and `has_more` is then false.
+- `max_poles` never splits an oscillation, and never passes over one to keep a weaker exponential.
+- If `max_poles` cuts a list in which tones cancel, as a ramp's do, it ranks each by no more than it
+  explains alone, and fits the amplitudes and phases of those that it keeps again.

@@ -59,7 +59,7 @@ A third argument sets options, as in `tones.Options { noise: 0.05, held_back: 20
 |-|-|-|
 | `held_back` | A tenth, rounded up | How many of the last samples to keep for the check. |
 | `noise` | Estimated | The noise's standard deviation. Give 0 for exact data. |
-| `max_poles` | 64 | The most poles to solve for. A real oscillation takes two, and any other tone one. |
+| `max_poles` | 64 | The most poles to report. A real oscillation takes two, and any other tone one. |
 
 A call fails with a `tones.Problem` if a sample isn't finite, the interval or an option makes no
 sense, a tone's numbers don't fit in a float, or the solver doesn't converge.
@@ -76,8 +76,10 @@ sense, a tone's numbers don't fit in a float, or the solver doesn't converge.
   tail of noise can hide a short tone.
 - In noise, a steady tone's decay rate lands a little to either side of 0, so look at its size as
   well as at `is_growing`.
-- If `has_more` is true, the tones that were left out distort the rest, badly so if they're of like
-  strength. Raise `max_poles`.
+- `max_poles` drops the weakest tones, and leaves the rest as they were. But the search looks only 8
+  poles past it, or past 64 if that's more. Any beyond those distort the rest, badly so if they're of
+  like strength, and a short record of them can pass for noise, with `has_more` false. If `has_more`
+  is true at 64 or over, raise `max_poles`.
 - Critical damping or a ramp isn't a sum of distinct tones. It's matched by nearly equal ones with
   huge amplitudes that cancel, so use their rates and `value_at`, and not their amplitudes.
 

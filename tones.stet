@@ -11,6 +11,7 @@ import ./numeric/complex { Scalar }
 import ./numeric/scale { normalize, root_mean_square }
 import ./pencil/digits
 import ./pencil/leveling
+import ./pencil/limit
 import ./pencil/modes { Component, Mode }
 import ./pencil/poles { Found }
 import ./pencil/rounding
@@ -60,7 +61,7 @@ pub data Options {
   // samples of 3 to 12 significant digits are taken as rounded. Give 0 for exact data.
   noise: F64? = none,
 
-  // The most poles to solve for. A real oscillation takes two, and any other tone takes one.
+  // The most poles to report. A real oscillation takes two, and any other tone takes one.
   max_poles: Size = poles.default_limit,
 }
 
@@ -68,7 +69,7 @@ pub data Analysis {
   // From the strongest down, by their energy in the samples that were fitted.
   tones: List<Tone>,
 
-  // More than `max_poles` poles stood above the noise, so the weakest were left out.
+  // More than `max_poles` poles stood above the noise, so the weakest tones were left out.
   has_more: Bool,
 
   // The root mean square of what the tones leave unexplained in the samples that were fitted.
@@ -249,14 +250,15 @@ fn find_tones<T: Scalar>(samples: [T], interval: F64, options: Options) -> (List
   }
 
   components = modes.fit(modes.split_repeats(shapes, samples.size), scaled, found.tilt)
-  (tones_of(components, interval, exponent), found.has_more)
+  kept = limit.cut(components, scaled, options.max_poles)
+  (tones_of(kept, interval, exponent), kept.size < components.size)
 }
 
 // The scaled samples were divided by 2^exponent, so only the others still have their digits.
 fn find_poles<T: Scalar>(samples: [T], scaled: [T], exponent: Int, options: Options) -> Found {
   require samples.size > 0, scaled.size == samples.size, -1100 <= exponent <= 1100
 
-  claim if succeeds { result.poles.size <= min(scaled.size / 2, options.max_poles) }
+  claim if succeeds { result.poles.size <= scaled.size / 2 }
 
   if options.noise is some(deviation) {
     poles.find(scaled, :known(deviation.ldexp(-exponent)), options.max_poles)

@@ -14,13 +14,11 @@ import ./rounding
 // The logarithm of the most that a tilt multiplies a sample by. It leaves room to square them.
 const max_log_gain = 230.0
 
-// Returns the strongest poles, up to the limit, given the step that each sample was rounded to.
+// Does what `poles.find` does, given the step that each sample was rounded to.
 pub fn find<T: Scalar>(samples: [T], steps: [Complex], limit: Size) -> Found {
   require samples.size > 0, steps.size == samples.size
 
-  claim if succeeds {
-    2 * result.poles.size <= samples.size and result.poles.size <= limit
-  }
+  claim if succeeds { 2 * result.poles.size <= samples.size }
 
   // A noisy record is searched only once. Searching it tilted can take many times as long.
   claim before poles.find(_, _, _) {
@@ -33,14 +31,12 @@ pub fn find<T: Scalar>(samples: [T], steps: [Complex], limit: Size) -> Found {
   first = poles.find(samples, :unknown(clues), limit)
 
   tilt = leveling_tilt(steps)
-  if tilt == 0.0 or first.has_more or first.is_noisy { return first }
+  if tilt == 0.0 or first.is_noisy { return first }
 
   (leveled, exponent) = normalize(tilted(samples, tilt))
   at_least = rounding.white_level(tilted(deviations, tilt)).ldexp(-exponent)
   second = poles.find(leveled, :unknown(Clues { ..clues, at_least, is_tilted: true }), limit)
 
-  // The limit has to keep the poles that are strongest in the record as it was given.
-  if second.has_more { return Found { ..first, has_more: true } }
   if (second.poles.size, second.clearance) <= (first.poles.size, first.clearance) { return first }
   Found { ..second, poles: second.poles.map(pole => pole * (-tilt).exp()), tilt }
 }

@@ -22,9 +22,6 @@ const mirror_ratio = 4.0
 pub data Found {
   poles: List<Complex>,
 
-  // More poles than the limit stood above the noise.
-  has_more: Bool,
-
   // The weakest pole's singular value over the noise's largest. It's 0 if either is missing.
   clearance: F64,
 
@@ -35,13 +32,12 @@ pub data Found {
   tilt: F64 = 0.0,
 }
 
-// Returns the strongest poles, up to the limit.
+// Returns the poles that stand above the noise. It looks for a few more than the limit, so that the
+// caller can tell whether the limit is passed.
 pub fn find<T: Scalar>(samples: [T], noise: Noise, limit: Size) -> Found {
   require samples.size > 0
 
-  claim if succeeds {
-    2 * result.poles.size <= samples.size and result.poles.size <= limit
-  }
+  claim if succeeds { 2 * result.poles.size <= samples.size }
 
   hankel = Hankel<T>.new(samples)
 
@@ -56,48 +52,30 @@ pub fn find<T: Scalar>(samples: [T], noise: Noise, limit: Size) -> Found {
     strengths = Strengths { sample_count: samples.size, values, energy: hankel.energy }
     count = strengths.count_poles(noise)
     is_enough = count <= block - margin and not strengths.could_hide_poles(noise, depth)
-    if is_enough or block >= depth { return solve(strongest, strengths, noise, limit) }
+    if is_enough or block >= depth { return solve(strongest, strengths, noise) }
 
     block = min(depth, 3 * block)
   }
 }
 
 // Solves for the poles that stand above the noise, keeping real oscillations whole.
-fn solve<T: Scalar>(
-  strongest: [Singular<T>],
-  strengths: Strengths,
-  noise: Noise,
-  limit: Size,
-) -> Found {
+fn solve<T: Scalar>(strongest: [Singular<T>], strengths: Strengths, noise: Noise) -> Found {
   require strongest.size == strengths.values.size
   proved require are_alike(strongest)
 
-  claim if succeeds {
-    2 * result.poles.size <= strengths.sample_count and result.poles.size <= limit
-  }
+  claim if succeeds { 2 * result.poles.size <= strengths.sample_count }
 
   values = strengths.values
   count = strengths.count_poles(noise)
-  var kept = min(count, limit), is_noisy = false
-  if 0 < limit < count and T.is_real() and splits_pair(values, limit) { kept -= 1 }
-
+  var kept = count, is_noisy = false
   if noise is :unknown(clues) and clues.has_few_digits {
     is_noisy = strengths.count_poles(:known(clues.at_least)) > count + margin
-    most = min(limit, min(values.size, strengths.sample_count / 2))
+    most = min(values.size, strengths.sample_count / 2)
     if 0 < count < most and T.is_real() and ends_with_mirror(strongest[..count + 1]) { kept += 1 }
   }
 
   clearance = if 0 < kept < values.size { values[kept - 1] / values[kept] } else { 0.0 }
-  Found { poles: solve_pencil(strongest[..kept]), has_more: count > limit, clearance, is_noisy }
-}
-
-// Whether a cut before this value would keep half of a real oscillation, which would then come out
-// as a plain exponential. An oscillation's two values are nearly equal.
-fn splits_pair(values: [F64], cut: Int) -> Bool {
-  require 0 < cut < values.size
-
-  drop = values[cut - 1] / values[cut]
-  drop < 1.2 and (cut == 1 or drop < values[cut - 2] / values[cut - 1])
+  Found { poles: solve_pencil(strongest[..kept]), clearance, is_noisy }
 }
 
 // Whether the last value is the weaker half of a real oscillation. If the rounding's level fell

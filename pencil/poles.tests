@@ -25,11 +25,9 @@ test "poles of equal strength are all found, though they outnumber the first blo
   expect are_near(find(sum_of_powers(poles, 61), unknown, 64).poles, poles, 1e-10)
 }
 
-test "the limit keeps the strongest poles, and says that there are more" {
+test "a low limit hides no poles from the search" {
   poles = [Complex.polar(1.0, 1.0), Complex.polar(0.7, -2.0)]
-  cut = find(sum_of_powers(poles, 40), unknown, 1)
-  expect cut.has_more and are_near(cut.poles, poles[..1], 0.01)
-  expect not find(sum_of_powers(poles, 40), unknown, 2).has_more
+  expect are_near(find(sum_of_powers(poles, 40), unknown, each(0..=2)).poles, poles, 1e-10)
 }
 
 test "white noise has no poles" {

@@ -39,11 +39,16 @@ test "input that makes no sense is refused" {
   expect analyze_complex(samples, 1e-320) fails :out_of_range
 }
 
-// In real samples, two poles of like strength are taken for the halves of one oscillation.
 test "a limit on the poles can part two complex tones of like strength" {
   waves = [Wave { frequency: 0.1, amplitude: 1.1 }, Wave { frequency: -0.3 }]
   analysis = analyze_complex(complex_samples(waves, 110, 1.0), 1.0, Options { max_poles: 1 })
+  expect are_near(analysis.tones, waves[..1], 1e-9) and analysis.has_more
+}
 
-  // The tone that's left out leaks into the other's amplitude, by 1 part in the 99 fitted samples.
-  expect are_near(analysis.tones, waves[..1], 0.01) and analysis.has_more
+test "the limit keeps the strongest poles, and says whether there are more" {
+  waves = [Wave { frequency: 0.16 }, Wave { frequency: -0.32, decay_rate: 0.36 }]
+  max_poles = each(0..=2)
+  analysis = analyze_complex(complex_samples(waves, 40, 1.0), 1.0, Options { max_poles })
+  expect are_near(analysis.tones, waves[..max_poles], 1e-9)
+  expect analysis.has_more == (max_poles < 2)
 }
