@@ -130,3 +130,10 @@ test "a faint tone in noise is found beside one that fades" {
   found = analyze(with_noise(real_samples(waves, 100, 1.0), 0.001, each(0..4)), 1.0).tones
   expect found.size == 2 and found[1].frequency.is_near(0.3, 0.003)
 }
+
+test "an oscillation at the edge of the given noise is found whole, or not at all" {
+  wave = Wave { frequency: 0.08, decay_rate: 0.1, phase: 0.5 }
+  noise = 0.1 * F64(1.05).powi(each(0..20))
+  found = analyze(real_samples([wave], 50, 1.0), 1.0, Options { noise }).tones
+  expect found.is_empty() or are_near(found, [wave], 1e-9)
+}
