@@ -158,7 +158,8 @@ All the numerical work: that the solver converges, that the tones are the signal
 group's poles give the right frequency and decay rate, and that the count, the order, `has_more` and
 the errors are right. So are the effect of `noise`, and `value_at`. The tests use signals made from
 the formula above, and compare the fast linear algebra with plain versions. White noise alone gives
-a tone in about 1 record of 1,000.
+a tone in about 1 record of 1,000. Of lone tones that are found near the edge of the noise, at most 1
+in 200 is an oscillation that comes back as a plain exponential, or the other way around.
 
 Telling rounding from tones is only tested too. Of drawn records with one to three tones, 40 to 1,000
 samples and 3 to 10 digits, at most 1 in 100 gets a false tone, and at most 1 in 100 loses a tone

@@ -243,13 +243,7 @@ fn find_tones<T: Scalar>(samples: [T], interval: F64, options: Options) -> (List
   // The solver squares the samples, which could overflow or underflow at their own scale.
   (scaled, exponent) = normalize(samples)
   found = find_poles(samples, scaled, exponent, options) catch _ { fail :no_convergence }
-  shapes = if T.is_real() {
-    modes.merge_mirrors(found.poles)
-  } else {
-    found.poles.map(pole => Mode.of(pole))
-  }
-
-  components = modes.fit(modes.split_repeats(shapes, samples.size), scaled, found.tilt)
+  components = modes.fit(modes.of_poles<T>(found.poles, samples.size), scaled, found.tilt)
   kept = limit.cut(components, scaled, options.max_poles)
   (tones_of(kept, interval, exponent), kept.size < components.size)
 }

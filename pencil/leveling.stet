@@ -26,7 +26,7 @@ pub fn find<T: Scalar>(samples: [T], steps: [Complex], limit: Size) -> Found {
   }
 
   deviations = rounding.deviations(samples, steps)
-  var clues = Clues { ..rounding.clues(samples), has_few_digits: true }
+  var clues = rounding.clues(samples)
   clues.at_least = max(clues.at_least, rounding.white_level(deviations))
   first = poles.find(samples, :unknown(clues), limit)
 

@@ -25,7 +25,7 @@ pub spec fn Mode.is_real(self) -> Bool {
   if @is_pair { not (@turn < 0.0) } else { @turn == 0.0 or @turn == pi }
 }
 
-pub fn Mode.of(pole: Complex) -> Mode { Mode { growth: growth_of(pole.abs()), turn: pole.angle() } }
+fn Mode.of(pole: Complex) -> Mode { Mode { growth: growth_of(pole.abs()), turn: pole.angle() } }
 
 fn growth_of(ratio: F64) -> F64 {
   // A pole at 0 is a single spike, which decays infinitely fast. A pole at epsilon gives the same
@@ -34,8 +34,17 @@ fn growth_of(ratio: F64) -> F64 {
   if growth.abs() < steady_below { 0.0 } else { growth }
 }
 
+// Returns the modes to fit to a record of this size.
+pub fn of_poles<T: Scalar>(poles: [Complex], size: Size) -> List<Mode> {
+  claim result.size + result.count(mode => mode.is_pair) == poles.size
+  claim if T.is_real() { result.all(mode => mode.is_real()) }
+
+  modes = if T.is_real() { merge_mirrors(poles) } else { poles.map(pole => Mode.of(pole)) }
+  split_repeats(modes, size)
+}
+
 // Returns the modes of a real signal, whose poles are either real or in conjugate pairs.
-pub fn merge_mirrors(poles: [Complex]) -> List<Mode> {
+fn merge_mirrors(poles: [Complex]) -> List<Mode> {
   claim result.size + result.count(mode => mode.is_pair) == poles.size
   claim every mode in result { mode.is_real() }
 
@@ -126,7 +135,7 @@ spec fn has_no_lone_mirrors(groups: [Group]) -> Bool {
 // A repeated pole, as in critical damping or a ramp, stands for n * z^n. The difference of two
 // close modes can match that, but not of two equal ones. Rounding usually splits such a pole, and
 // this splits those that it left together.
-pub fn split_repeats(modes: [Mode], size: Size) -> List<Mode> {
+fn split_repeats(modes: [Mode], size: Size) -> List<Mode> {
   // Only growths change, so no oscillation takes another's place.
   claim every turn: F64 {
     result.count(mode => identical(mode.turn, turn))
@@ -220,4 +229,15 @@ pub fn fit<T: Scalar>(modes: [Mode], samples: [T], tilt: F64) -> List<Component>
 
   components.sort_by(component => -component.strength)
   components
+}
+
+// Returns what's left of each sample once the modes have been fitted.
+pub fn unexplained<T: Scalar>(modes: [Mode], samples: [T]) -> List<T> {
+  var rest = copy samples
+  for one in fit(modes, samples, 0.0) {
+    peak = Complex.polar((one.log_amplitude + one.mode.log_peak(rest.size)).exp(), one.phase)
+    linear.add_multiple(edit rest, T(-1.0), one.mode.samples<T>(peak, rest.size))
+  }
+
+  rest
 }

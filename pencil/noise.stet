@@ -31,9 +31,6 @@ pub data Clues {
   // The signal fades or swells, so errors that are relative to it would too.
   is_uneven: Bool = false,
 
-  // The samples count as rounded to a few significant digits.
-  has_few_digits: Bool = false,
-
   // The samples were multiplied by an exponential, so noise that was white no longer is.
   is_tilted: Bool = false,
 }

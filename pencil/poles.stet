@@ -5,7 +5,7 @@ import ../numeric/complex { Complex, Scalar }
 import ../numeric/eigen
 import ../numeric/linear { LeastSquares, Singular }
 import ./hankel { Hankel }
-import ./modes
+import ./modes { Mode }
 import ./noise { Noise, Strengths }
 
 pub const default_limit = 64
@@ -18,6 +18,10 @@ const margin = 4
 
 // The halves of an oscillation that fades within a few cycles can differ by this much.
 const mirror_ratio = 4.0
+
+// The weaker half has to explain as much as the noise in this many samples. Its two unknowns would
+// explain about 2 by chance.
+const mirror_gain = 10.0
 
 pub data Found {
   poles: List<Complex>,
@@ -52,42 +56,61 @@ pub fn find<T: Scalar>(samples: [T], noise: Noise, limit: Size) -> Found {
     strengths = Strengths { sample_count: samples.size, values, energy: hankel.energy }
     count = strengths.count_poles(noise)
     is_enough = count <= block - margin and not strengths.could_hide_poles(noise, depth)
-    if is_enough or block >= depth { return solve(strongest, strengths, noise) }
+    if is_enough or block >= depth { return solve(samples, strongest, strengths, noise) }
 
     block = min(depth, 3 * block)
   }
 }
 
 // Solves for the poles that stand above the noise, keeping real oscillations whole.
-fn solve<T: Scalar>(strongest: [Singular<T>], strengths: Strengths, noise: Noise) -> Found {
-  require strongest.size == strengths.values.size
+fn solve<T: Scalar>(
+  samples: [T],
+  strongest: [Singular<T>],
+  strengths: Strengths,
+  noise: Noise,
+) -> Found {
+  require strongest.size == strengths.values.size, samples.size == strengths.sample_count
   proved require are_alike(strongest)
 
-  claim if succeeds { 2 * result.poles.size <= strengths.sample_count }
+  claim if succeeds { 2 * result.poles.size <= samples.size }
 
-  values = strengths.values
+  usable = strongest.first_items(samples.size / 2)
   count = strengths.count_poles(noise)
-  var kept = count, is_noisy = false
-  if noise is :unknown(clues) and clues.has_few_digits {
-    is_noisy = strengths.count_poles(:known(clues.at_least)) > count + margin
-    most = min(values.size, strengths.sample_count / 2)
-    if 0 < count < most and T.is_real() and ends_with_mirror(strongest[..count + 1]) { kept += 1 }
+  var kept = count
+  if T.is_real() and 0 < kept < usable.size and ends_with_mirror(usable[..kept + 1], samples) {
+    kept += 1
   }
 
+  is_noisy =
+    noise is :unknown(clues) and strengths.count_poles(:known(clues.at_least)) > count + margin
+
+  values = strengths.values
   clearance = if 0 < kept < values.size { values[kept - 1] / values[kept] } else { 0.0 }
-  Found { poles: solve_pencil(strongest[..kept]), clearance, is_noisy }
+  Found { poles: solve_pencil(usable[..kept]), clearance, is_noisy }
 }
 
-// Whether the last value is the weaker half of a real oscillation. If the rounding's level fell
+// Whether the last value is the weaker half of a real oscillation. If the noise's level fell
 // between the halves, the stronger would come out alone, as a plain exponential that isn't there.
-fn ends_with_mirror<T: Scalar>(signal: [Singular<T>]) -> Bool {
+fn ends_with_mirror<T: Scalar>(signal: [Singular<T>], samples: [T]) -> Bool {
   require signal.size >= 2
   proved require are_alike(signal)
 
   last = signal.size - 1
-  signal[last].value > signal[last - 1].value / mirror_ratio
-    and modes.merge_mirrors(solve_pencil(signal)).size
-      == modes.merge_mirrors(solve_pencil(signal[..last])).size
+  if signal[last].value <= signal[last - 1].value / mirror_ratio { return false }
+
+  (with_last, without) = (modes_of(signal, samples.size), modes_of(signal[..last], samples.size))
+  if with_last.size != without.size { return false }
+
+  // Noise can pair with a true exponential too, but then the fit is hardly better.
+  ratio = linear.length(modes.unexplained(without, samples))
+    / linear.length(modes.unexplained(with_last, samples))
+  ratio * ratio > 1.0 + mirror_gain / F64(samples.size)
+}
+
+fn modes_of<T: Scalar>(signal: [Singular<T>], size: Size) -> List<Mode> {
+  proved require are_alike(signal)
+
+  modes.of_poles<T>(solve_pencil(signal), size)
 }
 
 // The vectors span the sequences z^n. Moving on by one sample multiplies each of those by its z, so
