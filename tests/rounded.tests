@@ -57,3 +57,10 @@ test "neither stairs nor single precision add tones to imaginary readings" {
   found = analyze_complex(readings.map(x => Complex { re: 0.0, im: x }), 1.0).tones
   expect are_near(found, [Wave { ..wave, phase: pi / 2.0 }], 0.005)
 }
+
+test "ringing that takes a long time to fade under one step is still one tone" {
+  set_time_limit(120s)
+  waves = [Wave { frequency: 0.4 / pi, decay_rate: 0.005, amplitude: 900.0 }]
+  readings = real_samples(waves, 3000, 1.0).map(x => x.round())
+  expect are_near(analyze(readings, 1.0).tones, waves, 0.001)
+}
