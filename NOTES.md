@@ -27,7 +27,8 @@ None.
 - A tone under about 10^-12 of the strongest is taken for rounding, even with `noise: 0`. That floor
   rises with the record's length, to 10^-9 at a million samples.
 - Unless `noise` is given, runs of equal readings are taken as a sign of rounding, and tones that are
-  smaller than that rounding aren't reported.
+  smaller than that rounding aren't reported. Nor is any weaker tone, once the stronger ones match every
+  reading to three quarters of a step.
 - In rounded readings, a tone under one step is found if the record is long enough. It may be left
   out if the readings repeat, as on a flat or slow signal or a periodic one, since their rounding
   can then make such a tone.

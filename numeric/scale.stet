@@ -9,13 +9,18 @@ pub fn normalize<T: Scalar>(values: [T]) -> (List<T>, Int) {
   claim result.0.size == values.size
   claim -1100 <= result.1 <= 1100
 
+  (_, exponent) = largest_part(values).frexp()
+  (values.map(x => T.from_complex(x.to_complex().ldexp(-exponent))), exponent)
+}
+
+// The size of the largest real or imaginary part.
+pub fn largest_part<T: Scalar>(values: [T]) -> F64 {
   var largest = 0.0
   for x in values {
     largest = max(largest, max(x.to_complex().re.abs(), x.to_complex().im.abs()))
   }
 
-  (_, exponent) = largest.frexp()
-  (values.map(x => T.from_complex(x.to_complex().ldexp(-exponent))), exponent)
+  largest
 }
 
 // It's 0 for no values, and infinite if any of them isn't finite.

@@ -35,7 +35,7 @@ pub fn find<T: Scalar>(samples: [T], steps: [Complex], limit: Size) -> Found {
 
   (leveled, exponent) = normalize(tilted(samples, tilt))
   at_least = rounding.white_level(tilted(deviations, tilt)).ldexp(-exponent)
-  second = poles.find(leveled, :unknown(Clues { ..clues, at_least, is_tilted: true }), limit)
+  second = poles.find(leveled, :unknown(Clues { at_least, is_tilted: true }), limit)
 
   if (second.poles.size, second.clearance) <= (first.poles.size, first.clearance) { return first }
   Found { ..second, poles: second.poles.map(pole => pole * (-tilt).exp()), tilt }

@@ -28,6 +28,9 @@ pub data Clues {
   // A standard deviation that the noise can't be under.
   at_least: F64 = 0.0,
 
+  // The step that runs of equal readings show.
+  stair_step: F64? = none,
+
   // The signal fades or swells, so errors that are relative to it would too.
   is_uneven: Bool = false,
 

@@ -4,6 +4,7 @@
 import ../numeric/complex { Complex, Scalar }
 import ../numeric/eigen
 import ../numeric/linear { LeastSquares, Singular }
+import ../numeric/scale
 import ./hankel { Hankel }
 import ./modes { Mode }
 import ./noise { Noise, Strengths }
@@ -22,6 +23,12 @@ const mirror_ratio = 4.0
 // The weaker half has to explain as much as the noise in this many samples. Its two unknowns would
 // explain about 2 by chance.
 const mirror_gain = 10.0
+
+// In steps. Rounding moves a reading by up to half of one, and the fit is a little off too.
+const within_rounding = 0.75
+
+// Each count that's tried against the readings takes a fit of the whole record.
+const max_tries = 12
 
 pub data Found {
   poles: List<Complex>,
@@ -77,6 +84,10 @@ fn solve<T: Scalar>(
   usable = strongest.first_items(samples.size / 2)
   count = strengths.count_poles(noise)
   var kept = count
+  if noise is :unknown(clues) and clues.stair_step is some(step) {
+    kept = fewest_needed(usable[..count], samples, step)
+  }
+
   if T.is_real() and 0 < kept < usable.size and ends_with_mirror(usable[..kept + 1], samples) {
     kept += 1
   }
@@ -87,6 +98,31 @@ fn solve<T: Scalar>(
   values = strengths.values
   clearance = if 0 < kept < values.size { values[kept - 1] / values[kept] } else { 0.0 }
   Found { poles: solve_pencil(usable[..kept]), clearance, is_noisy }
+}
+
+// Where ringing is about a step high, its rounding error rings with it, and in a long record stands
+// above any white noise. So this returns the fewest poles that match every reading to within its
+// rounding, or all of them if no fewer do.
+fn fewest_needed<T: Scalar>(signal: [Singular<T>], samples: [T], step: F64) -> Size {
+  proved require are_alike(signal)
+
+  claim if succeeds { result <= signal.size }
+
+  first = max(1, signal.count(one => is_beyond_rounding(one.value, samples.size, step)))
+  for count in first..min(signal.size, first + max_tries) {
+    if worst_miss(signal[..count], samples) <= within_rounding * step { return count }
+  }
+
+  signal.size
+}
+
+// Whether a singular value is more than errors of a whole step in every sample could make.
+fn is_beyond_rounding(value: F64, size: Size, step: F64) -> Bool { value > step * F64(size) / 2.0 }
+
+fn worst_miss<T: Scalar>(signal: [Singular<T>], samples: [T]) -> F64 {
+  proved require are_alike(signal)
+
+  scale.largest_part(modes.unexplained(modes_of(signal, samples.size), samples))
 }
 
 // Whether the last value is the weaker half of a real oscillation. If the noise's level fell

@@ -10,7 +10,11 @@ const pattern_size = 16
 pub fn clues<T: Scalar>(samples: [T]) -> Clues {
   quarter = samples.size.ceil_div(4)
   quieter_end = min(peak(samples.first_items(quarter)), peak(samples.last_items(quarter)))
-  Clues { at_least: noise_level(samples), is_uneven: peak(samples) > 8.0 * quieter_end }
+  Clues {
+    at_least: noise_level(samples),
+    stair_step: Stairs.of(samples)?.step,
+    is_uneven: peak(samples) > 8.0 * quieter_end,
+  }
 }
 
 pub fn peak<T: Scalar>(samples: [T]) -> F64 {
@@ -19,13 +23,17 @@ pub fn peak<T: Scalar>(samples: [T]) -> F64 {
   largest
 }
 
-// A slow or fading signal that's read to a fixed step gives runs of equal readings. The errors in
-// those are far from white noise: they're alike within a run, and stop when the signal settles. The
-// weakest singular values would miss them, so they're estimated from the runs.
-//
-// Returns the standard deviation of white noise that would reach as high as the rounding does, or 0
-// if the samples show no rounding.
-fn noise_level<T: Scalar>(samples: [T]) -> F64 {
+// A slow or fading signal that's read to a fixed step gives runs of equal readings.
+data Stairs {
+  // The least change from one reading to the next.
+  step: F64,
+
+  // The runs' sizes. The longest is left out, since that's where the signal rests.
+  runs: List<Size>,
+}
+
+// It's none if the samples show no rounding.
+fn Stairs.of<T: Scalar>(samples: [T]) -> Stairs? {
   var runs = List<Size>(), run_start = 0, step = F64.infinity(), span = 0.0
   for n in 1..samples.size {
     change = distance(samples[n], samples[n - 1])
@@ -38,19 +46,29 @@ fn noise_level<T: Scalar>(samples: [T]) -> F64 {
 
   runs.push(samples.size - run_start)
   runs.sort()
-  longest = runs[runs.size - 1]
+  longest = runs.remove(runs.size - 1)
 
   // An exact signal, such as a square wave, can have runs too. But it has few levels, and moves on.
   is_staircase = longest >= 3 and span >= 8.0 * step
   has_settled = is_settled(longest, samples.size)
-  if runs.size == 1 or not (is_staircase or has_settled) { return 0.0 }
+  if runs.is_empty() or not (is_staircase or has_settled) { return none }
+  Stairs { step, runs }
+}
+
+// The errors in stairs are far from white noise: they're alike within a run, and stop when the
+// signal settles. The weakest singular values would miss them, so they're estimated from the runs.
+//
+// Returns the standard deviation of white noise that would reach as high as the rounding does, or 0
+// if the samples show no rounding.
+fn noise_level<T: Scalar>(samples: [T]) -> F64 {
+  stairs = Stairs.of(samples) else return 0.0
 
   // An error is spread evenly over one step, in each of a complex number's parts, and counts once
-  // for each sample of its run. The longest run is where the signal rests, so it has no such error.
+  // for each sample of its run.
   variance_in_steps = if T.is_real() { 1.0 / 12.0 } else { 1.0 / 6.0 }
   var weight = 0.0
-  for run in runs[..runs.size - 1] { weight += F64(run).powi(2) }
-  step * (variance_in_steps * weight / F64(samples.size)).sqrt()
+  for run in stairs.runs { weight += F64(run).powi(2) }
+  stairs.step * (variance_in_steps * weight / F64(samples.size)).sqrt()
 }
 
 fn is_settled(run: Size, sample_count: Size) -> Bool { run >= max(5, sample_count / 4) }

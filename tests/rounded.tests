@@ -64,3 +64,13 @@ test "ringing that takes a long time to fade under one step is still one tone" {
   readings = real_samples(waves, 3000, 1.0).map(x => x.round())
   expect are_near(analyze(readings, 1.0).tones, waves, 0.001)
 }
+
+test "a short tone of two steps is found beside ringing that fades under one" {
+  waves = [
+    Wave { frequency: 0.127, decay_rate: 0.04, amplitude: 90.0 },
+    Wave { frequency: 0.31, decay_rate: 0.02, amplitude: 2.0 },
+  ]
+
+  found = analyze(real_samples(waves, 300, 1.0).map(x => x.round()), 1.0).tones
+  expect found.size == 2 and found[1].frequency.is_near(0.31, 0.002)
+}
