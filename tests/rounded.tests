@@ -74,3 +74,11 @@ test "a short tone of two steps is found beside ringing that fades under one" {
   found = analyze(real_samples(waves, 300, 1.0).map(x => x.round()), 1.0).tones
   expect found.size == 2 and found[1].frequency.is_near(0.31, 0.002)
 }
+
+test "a converter's counts that are written out in volts, to six digits, are one tone" {
+  waves = [Wave { frequency: 0.155, decay_rate: 0.2, amplitude: 2.0, phase: 0.3 }]
+  step = 5.0 / 1023.0
+  readings =
+    real_samples(waves, 100, 1.0).map(x => signals.written_to((x / step).round() * step, 6))
+  expect are_near(analyze(readings, 1.0).tones, waves, 0.005)
+}
