@@ -5,8 +5,9 @@ import math { tau }
 import random { Rng }
 import tones { Complex, Tone }
 
-table Kind     | fewest_samples: Size | most_samples: Size {
-  long_ringing | 1000                 | 4000
+table Kind       | fewest_samples: Size | most_samples: Size {
+  long_ringing   | 1000                 | 4000
+  written_counts | 80                   | 1000
 }
 
 // Time is counted in samples, and amplitudes in steps.
@@ -36,6 +37,12 @@ fn analyze(waves: [Wave], size: Size, is_real: Bool, reading_of: fn(F64) -> F64)
   tones.analyze_complex(readings, 1.0).tones
 }
 
+fn written_to(number: F64, digits: Int) -> F64 {
+  if number == 0.0 { return 0.0 }
+  step = F64(10).pow(number.abs().log10().floor() + 1.0 - F64(digits))
+  (number / step).round() * step
+}
+
 // Whether the tone is within the width of the wave's peak in a spectrum.
 fn is_match(tone: Tone, wave: Wave, size: Size) -> Bool {
   distance = (tau * (tone.frequency - wave.frequency)).hypot(tone.decay_rate - wave.decay_rate)
@@ -51,7 +58,10 @@ fn passes(kind: Kind) -> Bool {
     size = rng.between(kind.fewest_samples, kind.most_samples)
     waves = draw_waves(edit rng, size)
     step = if rng.chance(0.3) { 1.0 } else { F64(1e-6).pow(rng.float()) }
-    found = analyze(waves, size, rng.chance(0.6), count => count * step)
+    digits = rng.between(3, 8)
+    found = analyze(waves, size, rng.chance(0.6), count => {
+      if kind == :written_counts { written_to(count * step, digits) } else { count * step }
+    })
 
     has_stray = found.any(tone => not waves.any(wave => is_match(tone, wave, size)))
     if has_stray or found.size > waves.size { false_tones += 1 }
