@@ -27,23 +27,35 @@ pub fn find<T: Scalar>(samples: [T], steps: [Complex], limit: Size) -> Found {
 
   deviations = rounding.deviations(samples, steps)
   var clues = rounding.clues(samples)
-  clues.at_least = max(clues.at_least, rounding.white_level(deviations))
-  first = poles.find(samples, :unknown(clues), limit)
+  stair_level = clues.at_least
+  clues.at_least = max(stair_level, rounding.white_level(deviations))
 
-  tilt = leveling_tilt(steps)
+  // A converter's counts are rounded twice: to the step that their stairs show, and then to digits.
+  var sizes = steps.map(step => max(step.re, step.im))
+  if edit clues.stair_steps is some(stair_steps) {
+    finest = sizes.filter(size => size > 0.0).min() else 0.0
+    for n in 0..sizes.size {
+      if sizes[n] == 0.0 { continue }
+      stair_steps[n] += sizes[n] - finest
+      sizes[n] = stair_steps[n]
+    }
+  }
+
+  first = poles.find(samples, :unknown(clues), limit)
+  tilt = leveling_tilt(sizes)
   if tilt == 0.0 or first.is_noisy { return first }
 
   (leveled, exponent) = normalize(tilted(samples, tilt))
-  at_least = rounding.white_level(tilted(deviations, tilt)).ldexp(-exponent)
+  errors = deviations.map(deviation => max(deviation, stair_level))
+  at_least = rounding.white_level(tilted(errors, tilt)).ldexp(-exponent)
   second = poles.find(leveled, :unknown(Clues { at_least, is_tilted: true }), limit)
 
   if (second.poles.size, second.clearance) <= (first.poles.size, first.clearance) { return first }
   Found { ..second, poles: second.poles.map(pole => pole * (-tilt).exp()), tilt }
 }
 
-// Returns the growth in each sample that makes the steps at the two ends alike.
-fn leveling_tilt(steps: [Complex]) -> F64 {
-  sizes = steps.map(step => max(step.re, step.im))
+// Returns the growth in each sample that makes the steps' sizes at the two ends alike.
+fn leveling_tilt(sizes: [F64]) -> F64 {
   start = sizes.find_where(size => size > 0.0) else return 0.0
   last = sizes.find_last_where(size => size > 0.0) else return 0.0
   span = sizes[start..last + 1]
@@ -53,6 +65,6 @@ fn leveling_tilt(steps: [Complex]) -> F64 {
   fall = rounding.peak(span.first_items(end)).ln() - rounding.peak(span.last_items(end)).ln()
   if fall == 0.0 { return 0.0 }
 
-  steepest = max_log_gain / F64(steps.size)
+  steepest = max_log_gain / F64(sizes.size)
   (fall / F64(span.size - end)).clamp(-steepest, steepest)
 }

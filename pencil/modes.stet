@@ -233,6 +233,8 @@ pub fn fit<T: Scalar>(modes: [Mode], samples: [T], tilt: F64) -> List<Component>
 
 // Returns what's left of each sample once the modes have been fitted.
 pub fn unexplained<T: Scalar>(modes: [Mode], samples: [T]) -> List<T> {
+  claim result.size == samples.size
+
   var rest = copy samples
   for one in fit(modes, samples, 0.0) {
     peak = Complex.polar((one.log_amplitude + one.mode.log_peak(rest.size)).exp(), one.phase)

@@ -47,6 +47,7 @@ pub data Found {
 // caller can tell whether the limit is passed.
 pub fn find<T: Scalar>(samples: [T], noise: Noise, limit: Size) -> Found {
   require samples.size > 0
+  proved require noise.suits(samples.size)
 
   claim if succeeds { 2 * result.poles.size <= samples.size }
 
@@ -77,15 +78,15 @@ fn solve<T: Scalar>(
   noise: Noise,
 ) -> Found {
   require strongest.size == strengths.values.size, samples.size == strengths.sample_count
-  proved require are_alike(strongest)
+  proved require are_alike(strongest), noise.suits(samples.size)
 
   claim if succeeds { 2 * result.poles.size <= samples.size }
 
   usable = strongest.first_items(samples.size / 2)
   count = strengths.count_poles(noise)
   var kept = count
-  if noise is :unknown(clues) and clues.stair_step is some(step) {
-    kept = fewest_needed(usable[..count], samples, step)
+  if noise is :unknown(clues) and clues.stair_steps is some(steps) {
+    kept = fewest_needed(usable[..count], samples, steps)
   }
 
   if T.is_real() and 0 < kept < usable.size and ends_with_mirror(usable[..kept + 1], samples) {
@@ -103,26 +104,33 @@ fn solve<T: Scalar>(
 // Where ringing is about a step high, its rounding error rings with it, and in a long record stands
 // above any white noise. So this returns the fewest poles that match every reading to within its
 // rounding, or all of them if no fewer do.
-fn fewest_needed<T: Scalar>(signal: [Singular<T>], samples: [T], step: F64) -> Size {
+fn fewest_needed<T: Scalar>(signal: [Singular<T>], samples: [T], steps: [F64]) -> Size {
+  require steps.size == samples.size
   proved require are_alike(signal)
 
   claim if succeeds { result <= signal.size }
 
-  first = max(1, signal.count(one => is_beyond_rounding(one.value, samples.size, step)))
+  first = max(1, count_beyond_rounding(signal, steps))
   for count in first..min(signal.size, first + max_tries) {
-    if worst_miss(signal[..count], samples) <= within_rounding * step { return count }
+    if worst_miss(signal[..count], samples, steps) <= within_rounding { return count }
   }
 
   signal.size
 }
 
-// Whether a singular value is more than errors of a whole step in every sample could make.
-fn is_beyond_rounding(value: F64, size: Size, step: F64) -> Bool { value > step * F64(size) / 2.0 }
+// Counts the singular values that are more than errors of a whole step in every sample could make.
+fn count_beyond_rounding<T: Scalar>(signal: [Singular<T>], steps: [F64]) -> Size {
+  ceiling = scale.largest_part(steps) * F64(steps.size) / 2.0
+  signal.count(one => one.value > ceiling)
+}
 
-fn worst_miss<T: Scalar>(signal: [Singular<T>], samples: [T]) -> F64 {
+// Returns the most steps by which the poles miss a reading.
+fn worst_miss<T: Scalar>(signal: [Singular<T>], samples: [T], steps: [F64]) -> F64 {
+  require steps.size == samples.size
   proved require are_alike(signal)
 
-  scale.largest_part(modes.unexplained(modes_of(signal, samples.size), samples))
+  misses = modes.unexplained(modes_of(signal, samples.size), samples)
+  scale.largest_part(List.filled_by(steps.size, n => misses[n] / steps[n]))
 }
 
 // Whether the last value is the weaker half of a real oscillation. If the noise's level fell

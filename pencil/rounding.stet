@@ -8,11 +8,13 @@ import ./noise { Clues }
 const pattern_size = 16
 
 pub fn clues<T: Scalar>(samples: [T]) -> Clues {
+  claim if result.stair_steps is some(steps) { steps.size == samples.size }
+
   quarter = samples.size.ceil_div(4)
   quieter_end = min(peak(samples.first_items(quarter)), peak(samples.last_items(quarter)))
   Clues {
     at_least: noise_level(samples),
-    stair_step: Stairs.of(samples)?.step,
+    stair_steps: Stairs.of(samples).map(stairs => List.filled(samples.size, stairs.step)),
     is_uneven: peak(samples) > 8.0 * quieter_end,
   }
 }
