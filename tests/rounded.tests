@@ -82,3 +82,15 @@ test "a converter's counts that are written out in volts, to six digits, are one
     real_samples(waves, 100, 1.0).map(x => signals.written_to((x / step).round() * step, 6))
   expect are_near(analyze(readings, 1.0).tones, waves, 0.005)
 }
+
+test "a short tone of 20 steps is found on readings that end in long stairs" {
+  set_time_limit(120s)
+  waves = [
+    Wave { amplitude: 20.0 },
+    Wave { decay_rate: 0.009, amplitude: 70.0 },
+    Wave { frequency: 0.16, decay_rate: 0.06, amplitude: 2.0 },
+  ]
+
+  readings = real_samples(waves, 1000, 1.0).map(x => x.round_to(1))
+  expect are_near(analyze(readings, 1.0).tones, waves, 0.03)
+}
