@@ -83,14 +83,21 @@ test "a converter's counts that are written out in volts, to six digits, are one
   expect are_near(analyze(readings, 1.0).tones, waves, 0.005)
 }
 
+const settling = [
+  Wave { amplitude: 20.0 },
+  Wave { decay_rate: 0.009, amplitude: 70.0 },
+  Wave { frequency: 0.16, decay_rate: 0.06, amplitude: 2.0 },
+]
+
 test "a short tone of 20 steps is found on readings that end in long stairs" {
   set_time_limit(120s)
-  waves = [
-    Wave { amplitude: 20.0 },
-    Wave { decay_rate: 0.009, amplitude: 70.0 },
-    Wave { frequency: 0.16, decay_rate: 0.06, amplitude: 2.0 },
-  ]
+  readings = real_samples(settling, 1000, 1.0).map(x => x.round_to(1))
+  expect are_near(analyze(readings, 1.0).tones, settling, 0.03)
+}
 
-  readings = real_samples(waves, 1000, 1.0).map(x => x.round_to(1))
-  expect are_near(analyze(readings, 1.0).tones, waves, 0.03)
+test "stairs that are under the given noise don't turn a constant into a slow oscillation" {
+  set_time_limit(120s)
+  readings = real_samples(settling, 1000, 1.0).map(x => x.round_to(1))
+  found = analyze(readings, 1.0, tones.Options { noise: 0.1 }).tones
+  expect are_near(found, settling, 0.03) and found[0].frequency == 0.0
 }
