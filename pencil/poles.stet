@@ -1,6 +1,7 @@
 // The matrix pencil method. A signal is taken to be a sum of terms c * z^n, whose ratios z are its
 // poles.
 
+import math { pi }
 import ../numeric/complex { Complex, Scalar }
 import ../numeric/eigen
 import ../numeric/linear { LeastSquares, Singular }
@@ -145,10 +146,18 @@ fn ends_with_mirror<T: Scalar>(signal: [Singular<T>], samples: [T]) -> Bool {
   (with_last, without) = (modes_of(signal, samples.size), modes_of(signal[..last], samples.size))
   if with_last.size != without.size { return false }
 
+  // Drift can pair with a strong constant, as a wave that's too slow to show in the record.
+  if wave_count(with_last, samples.size) <= wave_count(without, samples.size) { return false }
+
   // Noise can pair with a true exponential too, but then the fit is hardly better.
   ratio = linear.length(modes.unexplained(without, samples))
     / linear.length(modes.unexplained(with_last, samples))
   ratio * ratio > 1.0 + mirror_gain / F64(samples.size)
+}
+
+// Counts the oscillations that make at least half a cycle in a record of this size.
+fn wave_count(found: [Mode], size: Size) -> Size {
+  found.count(mode => mode.is_pair and mode.turn * F64(size) >= pi)
 }
 
 fn modes_of<T: Scalar>(signal: [Singular<T>], size: Size) -> List<Mode> {
