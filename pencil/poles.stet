@@ -88,6 +88,7 @@ fn solve<T: Scalar>(
   var kept = count
   if noise is :unknown(clues) and clues.stair_steps is some(steps) {
     kept = fewest_needed(usable[..count], samples, steps)
+    if kept == count { kept = with_short_tone(usable, count, samples, steps) }
   }
 
   if T.is_real() and 0 < kept < usable.size and ends_with_mirror(usable[..kept + 1], samples) {
@@ -117,6 +118,30 @@ fn fewest_needed<T: Scalar>(signal: [Singular<T>], samples: [T], steps: [F64]) -
   }
 
   signal.size
+}
+
+// Long runs raise the noise's level for the whole record, which can hide a short tone elsewhere in
+// it. So this adds the next tone's poles to the count, if the readings are missed by over two of
+// their coarsest steps without it, and by no more than one step with it.
+fn with_short_tone<T: Scalar>(
+  usable: [Singular<T>],
+  count: Size,
+  samples: [T],
+  steps: [F64],
+) -> Size {
+  require count <= usable.size, steps.size == samples.size
+  proved require are_alike(usable)
+
+  claim if succeeds { count <= result <= usable.size }
+
+  coarsest = List.filled(steps.size, scale.largest_part(steps))
+  if worst_miss(usable[..count], samples, coarsest) <= 2.0 { return count }
+
+  for more in count + 1..=min(count + 2, usable.size) {
+    if worst_miss(usable[..more], samples, steps) <= 1.0 { return more }
+  }
+
+  count
 }
 
 // Counts the singular values that are more than errors of a whole step in every sample could make.
