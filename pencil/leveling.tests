@@ -1,11 +1,11 @@
 import random
 import ./digits
 
-// A discharge with a faint hum, in noise, read to three digits.
-fn search(noise: F64, seed: Int) -> Found {
+// A discharge with a hum of some height, in noise, read to three digits.
+fn search(noise: F64, seed: Int, hum: F64 = 0.0005) -> Found {
   var rng = random.new(seed)
   readings = List.filled_by(200, n => {
-    volts = 5.0 * (-0.03 * F64(n)).exp() + 0.0005 * (1.3 * F64(n)).cos() + noise * rng.normal()
+    volts = 5.0 * (-0.03 * F64(n)).exp() + hum * (1.3 * F64(n)).cos() + noise * rng.normal()
     step = F64(10).pow(volts.abs().log10().floor() - 2.0)
     (volts / step).round() * step
   })
@@ -19,4 +19,17 @@ test "a record is searched again, tilted, unless its noise is louder than its ro
 
   noisy = search(each(0.01, 0.1), each(0..2))
   expect noisy.poles.size == 1 and noisy.tilt == 0.0 and noisy.is_noisy
+}
+
+test "if both searches find the same poles, the one that shows them more clearly is used" {
+  quiet = search(0.0, 0, hum: 0.0)
+  expect quiet.poles.size == 1 and quiet.tilt > 0.0
+
+  // The noise is under the loud end's rounding, but the tilt would blow it up at the quiet end.
+  noisy = search(0.001, 0, hum: 0.0)
+  expect noisy.poles.size == 1 and noisy.tilt == 0.0 and not noisy.is_noisy
+}
+
+test "one fine step, where a wave crosses zero, doesn't tilt the record" {
+  expect leveling_tilt(List.filled(39, 0.01) + [1e-9]) == 0.0
 }

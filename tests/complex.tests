@@ -1,3 +1,4 @@
+import random
 import tones { Complex, Options, analyze_complex }
 import ./signals { Wave, are_near, complex_samples }
 
@@ -51,4 +52,14 @@ test "the limit keeps the strongest poles, and says whether there are more" {
   analysis = analyze_complex(complex_samples(waves, 40, 1.0), 1.0, Options { max_poles })
   expect are_near(analysis.tones, waves[..max_poles], 1e-9)
   expect analysis.has_more == (max_poles < 2)
+}
+
+test "the noise that's given for complex samples is that of both parts together" {
+  waves = [Wave { frequency: 0.1 }]
+  var rng = random.new(each(0..4))
+  samples = complex_samples(waves, 100, 1.0)
+    .map(z => z + Complex { re: rng.normal(), im: rng.normal() } * 0.1)
+  noise = 0.1 * F64(2).sqrt()
+  analysis = analyze_complex(samples, 1.0, Options { noise })
+  expect are_near(analysis.tones, waves, 0.07) and analysis.fit_error.is_near(noise, 0.02)
 }

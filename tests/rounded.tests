@@ -101,3 +101,19 @@ test "stairs that are under the given noise don't turn a constant into a slow os
   found = analyze(readings, 1.0, tones.Options { noise: 0.1 }).tones
   expect are_near(found, settling, 0.03) and found[0].frequency == 0.0
 }
+
+test "noise of a few steps adds no tone to readings that have a run" {
+  waves = [Wave { frequency: 0.13, decay_rate: 0.08, amplitude: 90.0 }]
+  noisy = signals.with_noise(real_samples(waves, 100, 1.0), 2.0, each(0..3))
+  readings = noisy.map(x => x.round()) + List.filled(20, 0.0)
+  expect are_near(analyze(readings, 1.0).tones, waves, 0.05)
+}
+
+test "the quiet end of a converter's written counts shows a tone that's under the loud end's digits" {
+  waves = [Wave { decay_rate: 0.06, amplitude: 5.0 }, Wave { frequency: 0.031, amplitude: 0.0004 }]
+  step = 0.0001526
+  readings =
+    real_samples(waves, 200, 1.0).map(x => signals.written_to((x / step).round() * step, 3))
+  found = analyze(readings, 1.0).tones
+  expect found.size == 2 and found[1].frequency.is_near(0.031, 0.001)
+}
