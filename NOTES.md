@@ -1,7 +1,14 @@
 # Notes
 
 ## Open questions
-None.
+- Should a tone whose starting amplitude is too small for a float fail the call, as one that's too
+  large does? Today it's listed with amplitude 0, so that its growth is still flagged.
+- Should the search go on past `max_poles`, or the call fail, when a signal has far more poles than
+  that? Today 40 equal oscillations give false tones with `has_more` true in 1,000 samples, and none
+  with `has_more` false in 400. `fit_error` shows both. Searching on would slow down noisy records.
+- Should single precision, and a fixed step that isn't a power of ten, count as rounding in
+  themselves? Today only decimal digits and runs of equal readings do, and README.md gives the false
+  tones that this leaves.
 
 ## Rules that must always hold
 1. The tones that I get are the ones in my signal, and noise isn't reported as a tone.
@@ -26,16 +33,18 @@ None.
   It then adds nothing to `value_at`, and shows in the errors.
 - A tone under about 10^-12 of the strongest is taken for rounding, even with `noise: 0`. That floor
   rises with the record's length, to 10^-9 at a million samples.
-- Unless `noise` is given, runs of equal readings are taken as a sign of rounding, and tones that are
-  smaller than that rounding aren't reported. Nor is any weaker tone, once the stronger ones match every
-  reading to three quarters of a step.
+- Unless `noise` is given, runs of equal readings are taken as a sign of rounding, and tones that
+  are smaller than that rounding aren't reported. Nor is any weaker tone, once the stronger ones
+  match every reading to three quarters of a step.
+- Long runs of equal readings can hide a short tone elsewhere in the record. One such tone is still
+  found if it's over two steps high, stronger than the runs' own errors, and all that's missing.
 - In rounded readings, a tone under one step is found if the record is long enough. It may be left
   out if the readings repeat, as on a flat or slow signal or a periodic one, since their rounding
   can then make such a tone.
-- Unless `noise` is given, a tone under 10^-5 of the strongest, in a signal that fades or swells, has
-  to stand about 20 times above the noise. Single precision's errors look like such tones, and a few
-  still get through if the signal falls by half or more with each sample. In rounded readings whose
-  step differs between the two ends, about 5 times is enough.
+- Unless `noise` is given, a tone under 10^-5 of the strongest, in a signal that fades or swells,
+  has to stand about 20 times above the noise. Single precision's errors look like such tones, and a
+  few still get through. In rounded readings whose step differs between the two ends, about 5 times
+  is enough.
 - `max_poles` never splits an oscillation, and never passes over one to keep a weaker exponential.
 - If `max_poles` cuts a list in which tones cancel, as a ramp's do, it ranks each by no more than it
   explains alone, and fits the amplitudes and phases of those that it keeps again.

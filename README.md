@@ -58,11 +58,12 @@ A third argument sets options, as in `tones.Options { noise: 0.05, held_back: 20
 | Option | Default | |
 |-|-|-|
 | `held_back` | A tenth, rounded up | How many of the last samples to keep for the check. |
-| `noise` | Estimated | The noise's standard deviation. Give 0 for exact data. |
+| `noise` | Estimated | The noise's standard deviation. Give 0 for exact data. For complex samples it covers both parts, so it's 1.41 times that of each. |
 | `max_poles` | 64 | The most poles to report. A real oscillation takes two, and any other tone one. |
 
 A call fails with a `tones.Problem` if a sample isn't finite, the interval or an option makes no
-sense, a tone's numbers don't fit in a float, or the solver doesn't converge.
+sense, a tone's numbers don't fit in a float, or the solver doesn't converge. An amplitude that's too
+small for a float is given as 0.
 
 ## Getting good answers
 
@@ -76,10 +77,12 @@ sense, a tone's numbers don't fit in a float, or the solver doesn't converge.
   tail of noise can hide a short tone.
 - In noise, a steady tone's decay rate lands a little to either side of 0, so look at its size as
   well as at `is_growing`.
-- `max_poles` drops the weakest tones, and leaves the rest as they were. But the search looks only 8
-  poles past it, or past 64 if that's more. Any beyond those distort the rest, badly so if they're of
-  like strength, and a short record of them can pass for noise, with `has_more` false. If `has_more`
-  is true at 64 or over, raise `max_poles`.
+- `max_poles` drops the weakest tones, and leaves the rest as they were, unless they cancel as a
+  ramp's do. But the search looks only 8 poles past it, or past 64 if that's more. Any beyond those
+  distort the rest, badly so if they're of like strength, and a short record of them can pass for
+  noise, with `has_more` false. If `has_more` is true at 64 or over, raise `max_poles`.
+- Raise `max_poles` only as far as you need. Once it's about a fifth of the sample count, a noisy
+  record is searched to that depth: 2,000 samples take 5 s at a limit of 1,000, and 3 ms at 64.
 - Critical damping or a ramp isn't a sum of distinct tones. It's matched by nearly equal ones with
   huge amplitudes that cancel, so use their rates and `value_at`, and not their amplitudes.
 
@@ -100,7 +103,11 @@ only at the record's quiet end, where the steps are finer.
 - Exact short decimals, such as whole numbers in the hundreds, look the same, and may lose a faint
   tone. `noise: 0` turns the rule off, as does any other `noise`.
 - Pass the readings as they were written. Multiplying by a calibration factor, subtracting a mean or
-  storing them in single precision hides their digits.
+  storing them in single precision hides their digits. About 1 record in 100 of single precision then
+  gets a false tone, some 10^-8 of the strongest, and a wave that repeats exactly gets its harmonics.
+- A converter's or a sensor's own step is seen only where three or more readings in a row are equal.
+  Readings that have no such run, and little noise, can give false tones, more so in a long record.
+  Set `noise` to a step or more for those.
 
 ### Meters that change range within a decade
 
@@ -156,12 +163,17 @@ these checks.
 
 All the numerical work: that the solver converges, that the tones are the signal's own, that a
 group's poles give the right frequency and decay rate, and that the count, the order, `has_more` and
-the errors are right. So are the effect of `noise`, and `value_at`. The tests use signals made from
-the formula above, and compare the fast linear algebra with plain versions. White noise alone gives
-a tone in about 1 record of 1,000. Of lone tones that are found near the edge of the noise, at most 1
-in 200 is an oscillation that comes back as a plain exponential, or the other way around.
+the errors are right. So are the effect of `noise`, which tones `max_poles` keeps, and `value_at`.
+The tests use signals made from the formula above, and compare the fast linear algebra with plain
+versions. White noise alone gives a tone in about 1 record of 1,000. Of lone tones that are found
+near the edge of the noise, at most 1 in 200 is an oscillation that comes back as a plain
+exponential, or the other way around.
 
 Telling rounding from tones is only tested too. Of drawn records with one to three tones, 40 to 1,000
 samples and 3 to 10 digits, at most 1 in 100 gets a false tone, and at most 1 in 100 loses a tone
 that's five steps high in a tenth of the samples, and in 12 or more. The same holds for a meter
 that changes range at a leading 2, once its readings are rounded to the shorter count.
+
+Each mistake is as rare in drawn fixed-step readings that settle: up to 4,000 samples of ringing, or
+of a short tone on a slow exponential, and up to 1,000 of a converter's counts that are written to 3
+to 8 digits.
