@@ -1,25 +1,24 @@
 # Notes
 
 ## Open questions
-- Should a tone whose starting amplitude is too small for a float fail the call, as one that's too
-  large does? Today it's listed with amplitude 0, so that its growth is still flagged.
-- Should the search go on past `max_poles`, or the call fail, when a signal has far more poles than
-  that? Today 40 equal oscillations give false tones with `has_more` true in 1,000 samples, and none
-  with `has_more` false in 400. `fit_error` shows both. Searching on would slow down noisy records.
-- Should single precision, and a fixed step that isn't a power of ten, count as rounding in
-  themselves? Today only decimal digits and runs of equal readings do, and README.md gives the false
-  tones that this leaves.
+None.
 
 ## Rules that must always hold
 1. The tones that I get are the ones in my signal, and noise isn't reported as a tone.
 2. A real oscillation comes back as one tone, and never as two mirror images.
-3. I never get more tones than my samples can determine.
+3. The baseline and the tones together never have more unknowns than my samples can determine.
 4. Every growing tone is flagged, and no other is.
-5. A signal of all zeros gives an empty list.
-6. The check is honest: the samples that were held back have no say in the tones.
-7. I never get a NaN or an infinity in a tone. Input that makes no sense is refused.
+5. A signal of all zeros gives an empty list, whatever baseline is given.
+6. The check is honest: the samples that were held back have no say in the baseline or the tones.
+7. I never get a NaN or an infinity in a tone or a baseline. Input that makes no sense is refused.
 8. The rounding of my readings to a few significant digits isn't reported as a tone.
 9. A faint tone that my readings do show is still reported.
+10. With an estimated baseline, adding the same amount to every sample moves the baseline by that
+    amount and leaves my tones as they were, apart from rounding.
+11. The baseline is perfectly steady, and isn't a tone. It's never listed or flagged, and takes none
+    of `max_poles`. Tones that the limit drops don't pull it.
+12. A given baseline comes back exactly, and real samples never get one with an imaginary part.
+13. Rounding is judged on the readings as I passed them, with or without a baseline.
 
 ## Other rules
 - The same samples always give the same answer.
@@ -48,3 +47,6 @@
 - `max_poles` never splits an oscillation, and never passes over one to keep a weaker exponential.
 - If `max_poles` cuts a list in which tones cancel, as a ramp's do, it ranks each by no more than it
   explains alone, and fits the amplitudes and phases of those that it keeps again.
+- A baseline with an imaginary part that's given for real samples is refused, as `bad_baseline`.
+- An estimated baseline that's too large for a float fails the call, as `out_of_range`.
+- Only the fitted samples decide whether a signal is all zeros, or all equal.

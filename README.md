@@ -108,6 +108,9 @@ only at the record's quiet end, where the steps are finer.
 - A converter's or a sensor's own step is seen only where three or more readings in a row are equal.
   Readings that have no such run, and little noise, can give false tones, more so in a long record.
   Set `noise` to a step or more for those.
+- Any `noise` that you give for fixed-step readings should be a step or more, even where they have
+  runs. With 0.29, the true deviation of rounding to whole numbers, 95 of 200 long ringing records got
+  false tones.
 
 ### Meters that change range within a decade
 
