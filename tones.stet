@@ -8,11 +8,12 @@ must not panic
 
 import math { tau }
 import ./numeric/complex { Scalar }
-import ./numeric/scale { normalize, root_mean_square }
+import ./numeric/scale { largest_part, normalize, root_mean_square }
 import ./pencil/digits
 import ./pencil/leveling
 import ./pencil/limit
 import ./pencil/modes { Component, Mode }
+import ./pencil/offset { Offset }
 import ./pencil/poles { Found }
 import ./pencil/rounding
 
@@ -53,6 +54,17 @@ fn Tone.value_after(self, count: F64, interval: F64) -> Complex {
   Complex.polar(envelope, tau * (@frequency * interval * count) + @phase)
 }
 
+// A steady level that the signal settles on, in the samples' units. It isn't a tone.
+pub type Baseline = absent | given(F64) | given_complex(Complex)
+
+fn Baseline.given_level(self) -> Complex? {
+  match self {
+    :absent => none
+    :given(level) => Complex { re: level, im: 0.0 }
+    :given_complex(level) => level
+  }
+}
+
 pub data Options {
   // How many of the last samples to keep for the check. By default it's a tenth, rounded up.
   held_back: Size? = none,
@@ -63,23 +75,27 @@ pub data Options {
 
   // The most poles to report. A real oscillation takes two, and any other tone takes one.
   max_poles: Size = poles.default_limit,
+  baseline: Baseline = :absent,
 }
 
 pub data Analysis {
   // From the strongest down, by their energy in the samples that were fitted.
   tones: List<Tone>,
 
+  // The level that the tones ride on, if there is one. For real samples its `im` is 0.
+  baseline: Complex? = none,
+
   // More than `max_poles` poles stood above the noise, so the weakest tones were left out.
   has_more: Bool,
 
-  // The root mean square of what the tones leave unexplained in the samples that were fitted.
+  // The root mean square of what `value_at` leaves unexplained in the samples that were fitted.
   fit_error: F64,
 
   // This is none if no samples were held back.
   check: Check?,
 }
 
-// How well the tones predict the samples that were held back.
+// How well the baseline and the tones predict the samples that were held back.
 pub data Check {
   held_back: Size,
 
@@ -87,17 +103,21 @@ pub data Check {
   // and infinite if the prediction overflows.
   error: F64,
 
-  // The root mean square of those samples, which is the error that predicting zeros would have.
+  // The root mean square of those samples, measured from the baseline, or from 0 if there's none.
+  // It's the error that having no tones would give.
   signal: F64,
 }
 
-// The sum of the tones at a time that's counted from the first sample.
+// The sum of the baseline and the tones at a time that's counted from the first sample.
 pub fn Analysis.value_at(self, time: F64) -> F64 { @complex_value_at(time).re }
 
-pub fn Analysis.complex_value_at(self, time: F64) -> Complex { sum_after(@tones, time, 1.0) }
+pub fn Analysis.complex_value_at(self, time: F64) -> Complex {
+  sum_after(@baseline, @tones, time, 1.0)
+}
 
-fn sum_after(tones: [Tone], count: F64, interval: F64) -> Complex {
-  math.sum_of(tones, tone => tone.value_after(count, interval))
+fn sum_after(baseline: Complex?, tones: [Tone], count: F64, interval: F64) -> Complex {
+  sum = math.sum_of(tones, tone => tone.value_after(count, interval))
+  if baseline is some(level) { level + sum } else { sum }
 }
 
 pub type Problem =
@@ -107,6 +127,7 @@ pub type Problem =
   | too_many_held_back
   | out_of_range
   | no_convergence
+  | bad_baseline
 
 Problem is Shown {
   fn text(self) -> Text {
@@ -117,6 +138,7 @@ Problem is Shown {
       :too_many_held_back => "more samples are to be held back than there are"
       :out_of_range => "a tone's numbers don't fit in a float: use other units"
       :no_convergence => "the solver didn't converge"
+      :bad_baseline => "the baseline has to be finite, and real if the samples are"
     }
   }
 }
@@ -125,8 +147,9 @@ Problem is Shown {
 // exponential, to half of the sampling rate.
 pub fn analyze(samples: [F64], interval: F64, options: Options = Options {}) -> Analysis
     fails Problem {
-  spec is_valid =
-    is_valid_request(samples.size, interval, options) and samples.all(x => x.is_finite())
+  spec is_valid = is_valid_request(samples.size, interval, options)
+    and samples.all(x => x.is_finite())
+    and (if options.baseline is :given_complex(level) { level.im == 0.0 })
 
   claim terminates
   claim if is_valid { succeeds or fails :out_of_range or fails :no_convergence } else { fails }
@@ -209,6 +232,8 @@ fn analyze_any<T: Scalar>(samples: [T], interval: F64, options: Options) -> Anal
 
   if not (interval.is_finite() and interval > 0.0) { fail :bad_interval }
   if options.noise is some(noise) and not (noise.is_finite() and noise >= 0.0) { fail :bad_noise }
+  baseline = options.baseline.given_level()
+  if baseline is some(level) and not is_valid_level<T>(level) { fail :bad_baseline }
   if samples.find_where(x => not x.to_complex().is_finite()) is some(i) { fail :bad_sample(i) }
 
   held_back = options.held_back else samples.size.ceil_div(10)
@@ -218,16 +243,22 @@ fn analyze_any<T: Scalar>(samples: [T], interval: F64, options: Options) -> Anal
   (tones, has_more) = find_tones(samples[..fitted], interval, options)
   errors = List.filled_by(
     samples.size,
-    n => samples[n] - T.from_complex(sum_after(tones, F64(n), interval)),
+    n => samples[n] - T.from_complex(sum_after(baseline, tones, F64(n), interval)),
   )
   check = Check {
     held_back,
     error: root_mean_square(errors[fitted..]),
-    signal: root_mean_square(samples[fitted..]),
+    signal: root_mean_square(
+      samples[fitted..].map(x => x - T.from_complex(baseline else Complex(0.0)))
+    ),
   }
 
   fit_error = root_mean_square(errors[..fitted])
-  Analysis { tones, has_more, fit_error, check: if held_back > 0 { check } else { none } }
+  Analysis { tones, baseline, has_more, fit_error, check: if held_back > 0 { check } else { none } }
+}
+
+fn is_valid_level<T: Scalar>(level: Complex) -> Bool {
+  level.is_finite() and (level.im == 0.0 or not T.is_real())
 }
 
 // Returns the tones, and whether there were more poles than the options allow.
@@ -241,25 +272,34 @@ fn find_tones<T: Scalar>(samples: [T], interval: F64, options: Options) -> (List
   if samples.all(x => x.to_complex().is_zero()) { return ([], false) }
 
   // The solver squares the samples, which could overflow or underflow at their own scale.
-  (scaled, exponent) = normalize(samples)
-  found = find_poles(samples, scaled, exponent, options) catch _ { fail :no_convergence }
-  components = modes.fit(modes.of_poles<T>(found.poles, samples.size), scaled, found.tilt)
-  kept = limit.cut(components, scaled, options.max_poles)
+  given = options.baseline.given_level()
+  (scaled, exponent) = normalize(samples, at_least: largest_part([given else Complex(0.0)]))
+  offset: Offset = if given is some(level) { :known(level.ldexp(-exponent)) } else { :absent }
+
+  found = find_poles(samples, scaled, exponent, offset, options) catch _ { fail :no_convergence }
+  components = modes.fit(modes.of_poles<T>(found.poles, samples.size), scaled, found.tilt, offset)
+  kept = limit.cut(components, offset.removed_from(scaled), options.max_poles)
   (tones_of(kept, interval, exponent), kept.size < components.size)
 }
 
 // The scaled samples were divided by 2^exponent, so only the others still have their digits.
-fn find_poles<T: Scalar>(samples: [T], scaled: [T], exponent: Int, options: Options) -> Found {
+fn find_poles<T: Scalar>(
+  samples: [T],
+  scaled: [T],
+  exponent: Int,
+  offset: Offset,
+  options: Options,
+) -> Found {
   require samples.size > 0, scaled.size == samples.size, -1100 <= exponent <= 1100
 
   claim if succeeds { result.poles.size <= scaled.size / 2 }
 
   if options.noise is some(deviation) {
-    poles.find(scaled, :known(deviation.ldexp(-exponent)), options.max_poles)
+    poles.find(scaled, :known(deviation.ldexp(-exponent)), options.max_poles, offset)
   } else if digits.steps(samples) is some(steps) {
-    leveling.find(scaled, steps.map(step => step.ldexp(-exponent)), options.max_poles)
+    leveling.find(scaled, steps.map(step => step.ldexp(-exponent)), options.max_poles, offset)
   } else {
-    poles.find(scaled, :unknown(rounding.clues(scaled)), options.max_poles)
+    poles.find(scaled, :unknown(rounding.clues(scaled)), options.max_poles, offset)
   }
 }
 
@@ -318,6 +358,8 @@ spec fn is_valid_request(sample_count: Int, interval: F64, options: Options) -> 
   interval.is_finite()
     and interval > 0.0
     and (if options.noise is some(noise) { noise.is_finite() and noise >= 0.0 })
+    and (if options.baseline is :given(level) { level.is_finite() })
+    and (if options.baseline is :given_complex(z) { z.re.is_finite() and z.im.is_finite() })
     and fitted_count(sample_count, options) >= 0
 }
 

@@ -4,12 +4,12 @@ import ./complex { Scalar }
 import ./linear
 
 // Divides finite values by the power of two that brings the largest near 1, and returns its
-// exponent too.
-pub fn normalize<T: Scalar>(values: [T]) -> (List<T>, Int) {
+// exponent too. The largest counts as no less than `at_least`.
+pub fn normalize<T: Scalar>(values: [T], at_least: F64 = 0.0) -> (List<T>, Int) {
   claim result.0.size == values.size
   claim -1100 <= result.1 <= 1100
 
-  (_, exponent) = largest_part(values).frexp()
+  (_, exponent) = max(largest_part(values), at_least).frexp()
   (values.map(x => T.from_complex(x.to_complex().ldexp(-exponent))), exponent)
 }
 

@@ -8,6 +8,7 @@
 import ../numeric/complex { Complex, Scalar }
 import ../numeric/scale { normalize, tilted }
 import ./noise { Clues }
+import ./offset { Offset }
 import ./poles { Found }
 import ./rounding
 
@@ -15,14 +16,19 @@ import ./rounding
 const max_log_gain = 230.0
 
 // Does what `poles.find` does, given the step that each sample was rounded to.
-pub fn find<T: Scalar>(samples: [T], steps: [Complex], limit: Size) -> Found {
+pub fn find<T: Scalar>(
+  samples: [T],
+  steps: [Complex],
+  limit: Size,
+  offset: Offset = :absent,
+) -> Found {
   require samples.size > 0, steps.size == samples.size
 
   claim if succeeds { 2 * result.poles.size <= samples.size }
 
   // A noisy record is searched only once. Searching it tilted can take many times as long.
-  claim before poles.find(_, _, _) {
-    every poles.find(_, _, _) returned earlier { not earlier.is_noisy }
+  claim before poles.find(_, _, _, _) {
+    every poles.find(_, _, _, _) returned earlier { not earlier.is_noisy }
   }
 
   deviations = rounding.deviations(samples, steps)
@@ -41,11 +47,11 @@ pub fn find<T: Scalar>(samples: [T], steps: [Complex], limit: Size) -> Found {
     }
   }
 
-  first = poles.find(samples, :unknown(clues), limit)
+  first = poles.find(samples, :unknown(clues), limit, offset)
   tilt = leveling_tilt(sizes)
   if tilt == 0.0 or first.is_noisy { return first }
 
-  (leveled, exponent) = normalize(tilted(samples, tilt))
+  (leveled, exponent) = normalize(tilted(offset.removed_from(samples), tilt))
   errors = deviations.map(deviation => max(deviation, stair_level))
   at_least = rounding.white_level(tilted(errors, tilt)).ldexp(-exponent)
   second = poles.find(leveled, :unknown(Clues { at_least, is_tilted: true }), limit)

@@ -4,6 +4,7 @@ import math { pi }
 import ../numeric/complex { Complex, Scalar }
 import ../numeric/linear { LeastSquares }
 import ../numeric/scale
+import ./offset { Offset }
 
 // Less growth than this in one sample is only the rounding of a steady pole.
 const steady_below = 1e-12
@@ -181,7 +182,12 @@ pub data Component { mode: Mode, log_amplitude: F64, phase: F64, strength: F64 }
 
 // Fits all the modes together by least squares, with sample n weighted by exp(tilt * n), and
 // returns them from the strongest down. A mode that adds nothing to the others is left out.
-pub fn fit<T: Scalar>(modes: [Mode], samples: [T], tilt: F64) -> List<Component> {
+pub fn fit<T: Scalar>(
+  modes: [Mode],
+  samples: [T],
+  tilt: F64,
+  offset: Offset = :absent,
+) -> List<Component> {
   // No mode is used twice.
   claim every mode: Mode {
     result.count(one => identical(one.mode, mode)) <= modes.count_of(mode)
@@ -205,7 +211,7 @@ pub fn fit<T: Scalar>(modes: [Mode], samples: [T], tilt: F64) -> List<Component>
     }
   }
 
-  weights = LeastSquares<T>.new(columns).solve(scale.tilted(samples, tilt))
+  weights = LeastSquares<T>.new(columns).solve(scale.tilted(offset.removed_from(samples), tilt))
 
   var components = List<Component>(), column = 0
   for k, mode in modes {
@@ -231,12 +237,12 @@ pub fn fit<T: Scalar>(modes: [Mode], samples: [T], tilt: F64) -> List<Component>
   components
 }
 
-// Returns what's left of each sample once the modes have been fitted.
-pub fn unexplained<T: Scalar>(modes: [Mode], samples: [T]) -> List<T> {
+// Returns what's left of each sample once the offset and the modes have been fitted.
+pub fn unexplained<T: Scalar>(modes: [Mode], samples: [T], offset: Offset) -> List<T> {
   claim result.size == samples.size
 
-  var rest = copy samples
-  for one in fit(modes, samples, 0.0) {
+  var rest = offset.removed_from(samples)
+  for one in fit(modes, samples, 0.0, offset) {
     peak = Complex.polar((one.log_amplitude + one.mode.log_peak(rest.size)).exp(), one.phase)
     linear.add_multiple(edit rest, T(-1.0), one.mode.samples<T>(peak, rest.size))
   }

@@ -51,6 +51,9 @@ pub data Strengths {
 
   // The sum of the squares of all of them, including those that weren't worked out.
   energy: F64,
+
+  // The size of the largest sample, before any offset was removed.
+  largest_sample: F64 = 0.0,
 } where values.size > 0
 
 // Returns the most poles that the values support.
@@ -114,9 +117,11 @@ fn Strengths.stands_out(self, value: F64, count: Size, weaker_energy: F64, noise
   value > @rounding_floor() and value * value > @noise_ceiling(count, weaker_energy, noise)
 }
 
-// Rounding grows along a record, as the angle that's given to a sine does.
+// Rounding grows along a record, as the angle that's given to a sine does. And an offset leaves
+// its own rounding behind, which is a few of a float's steps in each sample.
 fn Strengths.rounding_floor(self) -> F64 {
-  @values[0] * F64.epsilon() * (1000.0 + 4.0 * F64(@sample_count))
+  of_tones = @values[0] * F64.epsilon() * (1000.0 + 4.0 * F64(@sample_count))
+  max(of_tones, @largest_sample * F64.epsilon() * 2.0 * F64(@sample_count))
 }
 
 // Returns the squared singular value that noise alone is unlikely to reach.

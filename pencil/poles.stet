@@ -9,6 +9,7 @@ import ../numeric/scale
 import ./hankel { Hankel }
 import ./modes { Mode }
 import ./noise { Noise, Strengths }
+import ./offset { Offset }
 
 pub const default_limit = 64
 
@@ -46,13 +47,14 @@ pub data Found {
 
 // Returns the poles that stand above the noise. It looks for a few more than the limit, so that the
 // caller can tell whether the limit is passed.
-pub fn find<T: Scalar>(samples: [T], noise: Noise, limit: Size) -> Found {
+pub fn find<T: Scalar>(samples: [T], noise: Noise, limit: Size, offset: Offset = :absent) -> Found {
   require samples.size > 0
   proved require noise.suits(samples.size)
 
   claim if succeeds { 2 * result.poles.size <= samples.size }
 
-  hankel = Hankel<T>.new(samples)
+  hankel = Hankel<T>.new(offset.removed_from(samples))
+  largest_sample = scale.largest_part(samples)
 
   // A low limit mustn't hide the drop to the noise, or the poles that it allows would be lost too.
   depth = min(hankel.columns, max(limit, default_limit) + 2 * margin)
@@ -62,10 +64,16 @@ pub fn find<T: Scalar>(samples: [T], noise: Noise, limit: Size) -> Found {
 
     strongest = hankel.strongest(block)
     values = strongest.map(one => one.value)
-    strengths = Strengths { sample_count: samples.size, values, energy: hankel.energy }
+    strengths = Strengths {
+      sample_count: samples.size,
+      values,
+      energy: hankel.energy,
+      largest_sample,
+    }
+
     count = strengths.count_poles(noise)
     is_enough = count <= block - margin and not strengths.could_hide_poles(noise, depth)
-    if is_enough or block >= depth { return solve(samples, strongest, strengths, noise) }
+    if is_enough or block >= depth { return solve(samples, offset, strongest, strengths, noise) }
 
     block = min(depth, 3 * block)
   }
@@ -74,6 +82,7 @@ pub fn find<T: Scalar>(samples: [T], noise: Noise, limit: Size) -> Found {
 // Solves for the poles that stand above the noise, keeping real oscillations whole.
 fn solve<T: Scalar>(
   samples: [T],
+  offset: Offset,
   strongest: [Singular<T>],
   strengths: Strengths,
   noise: Noise,
@@ -87,11 +96,15 @@ fn solve<T: Scalar>(
   count = strengths.count_poles(noise)
   var kept = count
   if noise is :unknown(clues) and clues.stair_steps is some(steps) {
-    kept = fewest_needed(usable[..count], samples, steps)
-    if kept == count { kept = with_short_tone(usable, count, samples, steps) }
+    kept = fewest_needed(usable[..count], samples, offset, steps)
+    if kept == count {
+      kept = with_short_tone(usable, count, samples, offset, steps)
+    }
   }
 
-  if T.is_real() and 0 < kept < usable.size and ends_with_mirror(usable[..kept + 1], samples) {
+  if T.is_real()
+      and 0 < kept < usable.size
+      and ends_with_mirror(usable[..kept + 1], samples, offset) {
     kept += 1
   }
 
@@ -106,7 +119,12 @@ fn solve<T: Scalar>(
 // Where ringing is about a step high, its rounding error rings with it, and in a long record stands
 // above any white noise. So this returns the fewest poles that match every reading to within its
 // rounding, or all of them if no fewer do.
-fn fewest_needed<T: Scalar>(signal: [Singular<T>], samples: [T], steps: [F64]) -> Size {
+fn fewest_needed<T: Scalar>(
+  signal: [Singular<T>],
+  samples: [T],
+  offset: Offset,
+  steps: [F64],
+) -> Size {
   require steps.size == samples.size
   proved require are_alike(signal)
 
@@ -114,7 +132,7 @@ fn fewest_needed<T: Scalar>(signal: [Singular<T>], samples: [T], steps: [F64]) -
 
   first = max(1, count_beyond_rounding(signal, steps))
   for count in first..min(signal.size, first + max_tries) {
-    if worst_miss(signal[..count], samples, steps) <= within_rounding { return count }
+    if worst_miss(signal[..count], samples, offset, steps) <= within_rounding { return count }
   }
 
   signal.size
@@ -127,6 +145,7 @@ fn with_short_tone<T: Scalar>(
   usable: [Singular<T>],
   count: Size,
   samples: [T],
+  offset: Offset,
   steps: [F64],
 ) -> Size {
   require count <= usable.size, steps.size == samples.size
@@ -135,10 +154,10 @@ fn with_short_tone<T: Scalar>(
   claim if succeeds { count <= result <= usable.size }
 
   coarsest = List.filled(steps.size, scale.largest_part(steps))
-  if worst_miss(usable[..count], samples, coarsest) <= 2.0 { return count }
+  if worst_miss(usable[..count], samples, offset, coarsest) <= 2.0 { return count }
 
   for more in count + 1..=min(count + 2, usable.size) {
-    if worst_miss(usable[..more], samples, steps) <= 1.0 { return more }
+    if worst_miss(usable[..more], samples, offset, steps) <= 1.0 { return more }
   }
 
   count
@@ -151,17 +170,17 @@ fn count_beyond_rounding<T: Scalar>(signal: [Singular<T>], steps: [F64]) -> Size
 }
 
 // Returns the most steps by which the poles miss a reading.
-fn worst_miss<T: Scalar>(signal: [Singular<T>], samples: [T], steps: [F64]) -> F64 {
+fn worst_miss<T: Scalar>(signal: [Singular<T>], samples: [T], offset: Offset, steps: [F64]) -> F64 {
   require steps.size == samples.size
   proved require are_alike(signal)
 
-  misses = modes.unexplained(modes_of(signal, samples.size), samples)
+  misses = modes.unexplained(modes_of(signal, samples.size), samples, offset)
   scale.largest_part(List.filled_by(steps.size, n => misses[n] / steps[n]))
 }
 
 // Whether the last value is the weaker half of a real oscillation. If the noise's level fell
 // between the halves, the stronger would come out alone, as a plain exponential that isn't there.
-fn ends_with_mirror<T: Scalar>(signal: [Singular<T>], samples: [T]) -> Bool {
+fn ends_with_mirror<T: Scalar>(signal: [Singular<T>], samples: [T], offset: Offset) -> Bool {
   require signal.size >= 2
   proved require are_alike(signal)
 
@@ -175,8 +194,8 @@ fn ends_with_mirror<T: Scalar>(signal: [Singular<T>], samples: [T]) -> Bool {
   if wave_count(with_last, samples.size) <= wave_count(without, samples.size) { return false }
 
   // Noise can pair with a true exponential too, but then the fit is hardly better.
-  ratio = linear.length(modes.unexplained(without, samples))
-    / linear.length(modes.unexplained(with_last, samples))
+  ratio = linear.length(modes.unexplained(without, samples, offset))
+    / linear.length(modes.unexplained(with_last, samples, offset))
   ratio * ratio > 1.0 + mirror_gain / F64(samples.size)
 }
 
