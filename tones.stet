@@ -54,15 +54,24 @@ fn Tone.value_after(self, count: F64, interval: F64) -> Complex {
   Complex.polar(envelope, tau * (@frequency * interval * count) + @phase)
 }
 
-// A steady level that the signal settles on, in the samples' units. It isn't a tone.
-pub type Baseline = absent | given(F64) | given_complex(Complex)
+// A steady level that the signal settles on, in the samples' units. It isn't a tone. An estimated
+// one is found together with the tones, and uses up one fitted sample.
+pub type Baseline = absent | given(F64) | given_complex(Complex) | estimated
 
 fn Baseline.given_level(self) -> Complex? {
   match self {
-    :absent => none
+    :absent | :estimated => none
     :given(level) => Complex { re: level, im: 0.0 }
     :given_complex(level) => level
   }
+}
+
+// The baseline in samples that have been divided by 2^exponent.
+fn Baseline.offset(self, exponent: Int) -> Offset {
+  require -1100 <= exponent <= 1100
+
+  if self is :estimated { return :unknown(0.0) }
+  if @given_level() is some(level) { :known(level.ldexp(-exponent)) } else { :absent }
 }
 
 pub data Options {
@@ -160,9 +169,10 @@ pub fn analyze(samples: [F64], interval: F64, options: Options = Options {}) -> 
     has_no_repeats(result.tones) and every tone in result.tones { tone.frequency >= 0.0 }
   }
 
-  // Each pole brings two unknowns: itself and its weight.
+  // Each pole brings two unknowns: itself and its weight. An estimated baseline is one more.
   claim if succeeds {
-    2 * real_pole_count(result.tones, interval) <= fitted_count(samples.size, options)
+    2 * real_pole_count(result.tones, interval) + estimated_count(result.baseline, options)
+      <= fitted_count(samples.size, options)
   }
 
   claim if succeeds { real_pole_count(result.tones, interval) <= options.max_poles }
@@ -186,9 +196,11 @@ pub fn analyze_complex(samples: [Complex], interval: F64, options: Options = Opt
 
   claim if succeeds { has_no_repeats(result.tones) }
 
-  // A tone has four unknowns, and a complex sample gives two numbers.
+  // A tone has four unknowns and an estimated baseline has two, and a complex sample gives two
+  // numbers.
   claim if succeeds {
-    4 * result.tones.size <= 2 * fitted_count(samples.size, options)
+    4 * result.tones.size + 2 * estimated_count(result.baseline, options)
+      <= 2 * fitted_count(samples.size, options)
   }
 
   claim if succeeds { result.tones.size <= options.max_poles }
@@ -197,13 +209,14 @@ pub fn analyze_complex(samples: [Complex], interval: F64, options: Options = Opt
   analyze_any(samples, interval, options)
 }
 
-// The held-back samples have no say. Two records that differ only in those get the same tones.
+// The held-back samples have no say. Two records that differ only in those get the same baseline
+// and tones.
 pub proof fn held_back_samples_have_no_say(a: [F64], b: [F64], interval: F64, options: Options) {
   require differ_only_when_held_back(a, b, options)
 
   claim if analyze(a, interval, options) returns first
       and analyze(b, interval, options) returns second {
-    have_same_tones(first, second)
+    have_same_model(first, second)
   }
 }
 
@@ -217,30 +230,32 @@ pub proof fn held_back_complex_samples_have_no_say(
 
   claim if analyze_complex(a, interval, options) returns first
       and analyze_complex(b, interval, options) returns second {
-    have_same_tones(first, second)
+    have_same_model(first, second)
   }
 }
 
 fn analyze_any<T: Scalar>(samples: [T], interval: F64, options: Options) -> Analysis fails Problem {
-  // The held-back samples have no say in the tones.
+  // The held-back samples have no say in the baseline or the tones.
   claim if succeeds {
     identical(
-      (result.tones, result.has_more),
-      find_tones(samples[..fitted_count(samples.size, options)], interval, options),
+      Model { baseline: result.baseline, tones: result.tones, has_more: result.has_more },
+      find_model(samples[..fitted_count(samples.size, options)], interval, options),
     )
   }
 
   if not (interval.is_finite() and interval > 0.0) { fail :bad_interval }
   if options.noise is some(noise) and not (noise.is_finite() and noise >= 0.0) { fail :bad_noise }
-  baseline = options.baseline.given_level()
-  if baseline is some(level) and not is_valid_level<T>(level) { fail :bad_baseline }
+  if options.baseline.given_level() is some(level) and not is_valid_level<T>(level) {
+    fail :bad_baseline
+  }
+
   if samples.find_where(x => not x.to_complex().is_finite()) is some(i) { fail :bad_sample(i) }
 
   held_back = options.held_back else samples.size.ceil_div(10)
   if held_back > samples.size { fail :too_many_held_back }
 
   fitted = samples.size - held_back
-  (tones, has_more) = find_tones(samples[..fitted], interval, options)
+  Model { baseline, tones, has_more } = find_model(samples[..fitted], interval, options)
   errors = List.filled_by(
     samples.size,
     n => samples[n] - T.from_complex(sum_after(baseline, tones, F64(n), interval)),
@@ -261,25 +276,48 @@ fn is_valid_level<T: Scalar>(level: Complex) -> Bool {
   level.is_finite() and (level.im == 0.0 or not T.is_real())
 }
 
-// Returns the tones, and whether there were more poles than the options allow.
-fn find_tones<T: Scalar>(samples: [T], interval: F64, options: Options) -> (List<Tone>, Bool)
-    fails Problem {
+// What the fitted samples decide.
+data Model { baseline: Complex?, tones: List<Tone> = [], has_more: Bool = false }
+
+fn find_model<T: Scalar>(samples: [T], interval: F64, options: Options) -> Model fails Problem {
   claim succeeds or fails :out_of_range or fails :no_convergence
   claim if succeeds and T.is_real() and interval > 0.0 {
-    real_pole_count(result.0, interval) <= min(samples.size / 2, options.max_poles)
+    real_pole_count(result.tones, interval)
+      <= min((samples.size - estimated_count(result.baseline, options)) / 2, options.max_poles)
   }
 
-  if samples.all(x => x.to_complex().is_zero()) { return ([], false) }
+  is_estimated = options.baseline is :estimated
+  if is_estimated and shared_value(samples) is some(value) { return Model { baseline: value } }
+
+  given = options.baseline.given_level()
+  if samples.all(x => x.to_complex().is_zero()) { return Model { baseline: given } }
 
   // The solver squares the samples, which could overflow or underflow at their own scale.
-  given = options.baseline.given_level()
   (scaled, exponent) = normalize(samples, at_least: largest_part([given else Complex(0.0)]))
-  offset: Offset = if given is some(level) { :known(level.ldexp(-exponent)) } else { :absent }
-
+  offset = options.baseline.offset(exponent)
   found = find_poles(samples, scaled, exponent, offset, options) catch _ { fail :no_convergence }
-  components = modes.fit(modes.of_poles<T>(found.poles, samples.size), scaled, found.tilt, offset)
-  kept = limit.cut(components, offset.removed_from(scaled), options.max_poles)
-  (tones_of(kept, interval, exponent), kept.size < components.size)
+  fit = modes.fit(modes.of_poles<T>(found.poles, samples.size), scaled, found.tilt, offset)
+
+  // The level is fixed by now, so the tones that the limit drops can't pull it.
+  kept = limit.cut(fit.components, Offset.known(fit.level).removed_from(scaled), options.max_poles)
+  Model {
+    baseline: if is_estimated { baseline_of<T>(fit.level, exponent) } else { given },
+    tones: tones_of(kept, interval, exponent),
+    has_more: kept.size < fit.components.size,
+  }
+}
+
+// It's none if the samples differ, or if there are none.
+fn shared_value<T: Scalar>(samples: [T]) -> Complex? {
+  first = (try samples.first()).to_complex()
+  if samples[1..].all(x => x.to_complex() == first) { first } else { none }
+}
+
+// Puts a level in the user's units. Its samples had been divided by 2^exponent.
+fn baseline_of<T: Scalar>(level: Complex, exponent: Int) -> Complex fails Problem {
+  baseline = T.from_complex(level.ldexp(exponent)).to_complex()
+  if not baseline.is_finite() { fail :out_of_range }
+  baseline
 }
 
 // The scaled samples were divided by 2^exponent, so only the others still have their digits.
@@ -290,9 +328,13 @@ fn find_poles<T: Scalar>(
   offset: Offset,
   options: Options,
 ) -> Found {
-  require samples.size > 0, scaled.size == samples.size, -1100 <= exponent <= 1100
+  require samples.size > offset.unknown_count(),
+    scaled.size == samples.size,
+    -1100 <= exponent <= 1100
 
-  claim if succeeds { result.poles.size <= scaled.size / 2 }
+  claim if succeeds {
+    2 * result.poles.size + offset.unknown_count() <= scaled.size
+  }
 
   if options.noise is some(deviation) {
     poles.find(scaled, :known(deviation.ldexp(-exponent)), options.max_poles, offset)
@@ -367,6 +409,11 @@ spec fn fitted_count(sample_count: Int, options: Options) -> Int {
   if options.held_back is some(count) { sample_count - count } else { 9 * sample_count / 10 }
 }
 
+// How many baselines were estimated.
+spec fn estimated_count(baseline: Complex?, options: Options) -> Int {
+  Int(options.baseline is :estimated and baseline is not none)
+}
+
 // Whether there's a check on just the samples that weren't fitted, if there are any.
 spec fn checks_the_rest(analysis: Analysis, sample_count: Int, options: Options) -> Bool {
   rest = sample_count - fitted_count(sample_count, options)
@@ -378,8 +425,8 @@ spec fn differ_only_when_held_back<T: Exact>(a: [T], b: [T], options: Options) -
   a.size == b.size and fitted >= 0 and identical(a[..fitted], b[..fitted])
 }
 
-spec fn have_same_tones(a: Analysis, b: Analysis) -> Bool {
-  identical(a.tones, b.tones) and a.has_more == b.has_more
+spec fn have_same_model(a: Analysis, b: Analysis) -> Bool {
+  identical(a.baseline, b.baseline) and identical(a.tones, b.tones) and a.has_more == b.has_more
 }
 
 spec fn has_no_repeats(tones: [Tone]) -> Bool {

@@ -53,7 +53,7 @@ pub fn combine<T: Scalar>(columns: [List<T>], weights: [T]) -> List<T> {
 }
 
 // Removes a vector's parts along some orthonormal columns, and returns how much of each it had.
-fn project_out<T: Scalar>(edit vector: [T], basis: [List<T>]) -> List<T> {
+pub fn project_out<T: Scalar>(edit vector: [T], basis: [List<T>]) -> List<T> {
   proved require has_rows(basis, vector.size)
 
   claim result.size == basis.size

@@ -41,3 +41,19 @@ test "a real wave has two singular values, and the rest are rounding" {
   expect found[..2].all(singular => singular.value.is_near(50.0, 1e-12))
   expect found[2..].all(singular => singular.value < 1e-12)
 }
+
+test "an unknown offset leaves the values of the written-out matrix, less its mean column" {
+  samples = signal(each(2, 3, 4, 15, 16)).map(z => z + Complex { re: 30.0, im: -7.0 })
+  rows = (samples.size + 1) / 2
+  columns = samples.size + 1 - rows
+  mean = List.filled_by(rows, i => math.sum_of(samples[i..i + columns], z => z) / F64(columns))
+  plain = linear.singular_values(
+    List.filled_by(columns, j => List.filled_by(rows, i => samples[i + j] - mean[i]))
+  )
+
+  hankel = Hankel<Complex>.new(samples, :unknown(0.0))
+  found = hankel.strongest(hankel.value_count())
+  expect found.size == columns - 1
+  for k, singular in found { expect plain[k].value.is_near(singular.value, 1e-12) }
+  expect hankel.energy.is_near(math.sum_of(plain, each_one => each_one.value.powi(2)), 1e-11)
+}

@@ -22,9 +22,11 @@ pub fn find<T: Scalar>(
   limit: Size,
   offset: Offset = :absent,
 ) -> Found {
-  require samples.size > 0, steps.size == samples.size
+  require samples.size > offset.unknown_count(), steps.size == samples.size
 
-  claim if succeeds { 2 * result.poles.size <= samples.size }
+  claim if succeeds {
+    2 * result.poles.size + offset.unknown_count() <= samples.size
+  }
 
   // A noisy record is searched only once. Searching it tilted can take many times as long.
   claim before poles.find(_, _, _, _) {
@@ -51,10 +53,11 @@ pub fn find<T: Scalar>(
   tilt = leveling_tilt(sizes)
   if tilt == 0.0 or first.is_noisy { return first }
 
-  (leveled, exponent) = normalize(tilted(offset.removed_from(samples), tilt))
+  (tilted_samples, tilted_offset) = offset.tilt_with(samples, tilt)
+  (leveled, exponent) = normalize(tilted_samples)
   errors = deviations.map(deviation => max(deviation, stair_level))
   at_least = rounding.white_level(tilted(errors, tilt)).ldexp(-exponent)
-  second = poles.find(leveled, :unknown(Clues { at_least, is_tilted: true }), limit)
+  second = poles.find(leveled, :unknown(Clues { at_least, is_tilted: true }), limit, tilted_offset)
 
   if (second.poles.size, second.clearance) <= (first.poles.size, first.clearance) { return first }
   Found { ..second, poles: second.poles.map(pole => pole * (-tilt).exp()), tilt }

@@ -33,11 +33,11 @@ pub fn cut<T: Scalar>(components: [Component], samples: [T], limit: Size) -> Lis
   kept = first_within(ranked, limit)
   kept_modes = kept.map(one => one.mode)
   prove kept_modes.count(mode => mode.is_pair) == kept.count(one => one.mode.is_pair)
-  modes.fit(kept_modes, samples, 0.0)
+  modes.fit(kept_modes, samples, 0.0).components
 }
 
 fn strength_alone<T: Scalar>(component: Component, samples: [T]) -> F64 {
-  modes.fit([component.mode], samples, 0.0).first()?.strength else 0.0
+  modes.fit([component.mode], samples, 0.0).components.first()?.strength else 0.0
 }
 
 fn first_within(components: [Component], limit: Size) -> List<Component> {

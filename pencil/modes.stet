@@ -3,7 +3,6 @@
 import math { pi }
 import ../numeric/complex { Complex, Scalar }
 import ../numeric/linear { LeastSquares }
-import ../numeric/scale
 import ./offset { Offset }
 
 // Less growth than this in one sample is only the rounding of a steady pole.
@@ -180,28 +179,35 @@ fn Mode.samples<T: Scalar>(self, weight: Complex, size: Size) -> List<T> {
 // since it may not fit in a float until the samples' scale is put back.
 pub data Component { mode: Mode, log_amplitude: F64, phase: F64, strength: F64 }
 
-// Fits all the modes together by least squares, with sample n weighted by exp(tilt * n), and
-// returns them from the strongest down. A mode that adds nothing to the others is left out.
-pub fn fit<T: Scalar>(
-  modes: [Mode],
-  samples: [T],
-  tilt: F64,
-  offset: Offset = :absent,
-) -> List<Component> {
+pub data Fit {
+  // From the strongest down.
+  components: List<Component>,
+
+  // The offset's level, or 0 if there's none.
+  level: Complex,
+}
+
+// Fits all the modes and any unknown offset together by least squares, with sample n weighted by
+// exp(tilt * n). A mode that adds nothing to the others is left out.
+pub fn fit<T: Scalar>(modes: [Mode], samples: [T], tilt: F64, offset: Offset = :absent) -> Fit {
   // No mode is used twice.
   claim every mode: Mode {
-    result.count(one => identical(one.mode, mode)) <= modes.count_of(mode)
+    result.components.count(one => identical(one.mode, mode)) <= modes.count_of(mode)
   }
 
-  claim result.size <= modes.size
-  claim result.count(component => component.mode.is_pair) <= modes.count(mode => mode.is_pair)
-  claim if modes.all(mode => mode.is_real()) { result.all(component => component.mode.is_real()) }
+  claim result.components.size <= modes.size
+  claim result.components.count(component => component.mode.is_pair)
+    <= modes.count(mode => mode.is_pair)
+  claim if modes.all(mode => mode.is_real()) {
+    result.components.all(component => component.mode.is_real())
+  }
 
   size = samples.size
-  var columns = List<List<T>>()
+  (target, tilted_offset) = offset.tilt_with(samples, tilt)
+  var columns = tilted_offset.columns<T>(size)
   for k, mode in modes {
     invariant linear.has_rows(columns, size)
-    invariant columns.size == k + modes[..k].count(one => one.is_pair)
+    invariant columns.size == offset.unknown_count() + k + modes[..k].count(one => one.is_pair)
 
     columns.push(mode.tilted(tilt).samples<T>(Complex(1.0), size))
 
@@ -211,11 +217,16 @@ pub fn fit<T: Scalar>(
     }
   }
 
-  weights = LeastSquares<T>.new(columns).solve(scale.tilted(offset.removed_from(samples), tilt))
+  weights = LeastSquares<T>.new(columns).solve(target)
+  level = match offset {
+    :absent => Complex(0.0)
+    :known(given) => given
+    :unknown(_) => weights[0].to_complex()
+  }
 
-  var components = List<Component>(), column = 0
+  var components = List<Component>(), column = offset.unknown_count()
   for k, mode in modes {
-    invariant column == k + modes[..k].count(one => one.is_pair)
+    invariant column == offset.unknown_count() + k + modes[..k].count(one => one.is_pair)
 
     var weight = weights[column].to_complex()
     if mode.is_pair { weight.im = weights[column + 1].real() }
@@ -234,18 +245,18 @@ pub fn fit<T: Scalar>(
   }
 
   components.sort_by(component => -component.strength)
-  components
+  Fit { components, level }
 }
 
 // Returns what's left of each sample once the offset and the modes have been fitted.
 pub fn unexplained<T: Scalar>(modes: [Mode], samples: [T], offset: Offset) -> List<T> {
   claim result.size == samples.size
 
-  var rest = offset.removed_from(samples)
-  for one in fit(modes, samples, 0.0, offset) {
+  var rest = copy samples
+  for one in fit(modes, samples, 0.0, offset).components {
     peak = Complex.polar((one.log_amplitude + one.mode.log_peak(rest.size)).exp(), one.phase)
     linear.add_multiple(edit rest, T(-1.0), one.mode.samples<T>(peak, rest.size))
   }
 
-  rest
+  offset.removed_from(rest)
 }

@@ -2,14 +2,14 @@ import random
 
 test "a mode that adds nothing to the others is left out" {
   mode = Mode { growth: -0.1, turn: 0.0 }
-  found = fit([mode, mode], List.filled_by(10, n => (-0.1 * F64(n)).exp()), 0.0)
+  found = fit([mode, mode], List.filled_by(10, n => (-0.1 * F64(n)).exp()), 0.0).components
   expect found.size == 1 and found[0].log_amplitude.is_near(0.0, 1e-14)
 }
 
 test "components are ranked by their energy with no tilt" {
   modes = [Mode { growth: -0.5, turn: 0.0 }, Mode { growth: 0.0, turn: 0.0 }]
   samples = List.filled_by(40, n => 2.0 * (-0.5 * F64(n)).exp() + 1.0)
-  found = fit(modes, samples, each(0.0, 0.2, -0.2))
+  found = fit(modes, samples, each(0.0, 0.2, -0.2)).components
   expect found.map(one => one.mode) == modes.reversed()
   expect found[0].strength.is_near(F64(40).sqrt(), 1e-9)
 }

@@ -44,6 +44,7 @@ pub data Clues {
 
 // What's known of the matrix's singular values.
 pub data Strengths {
+  // This leaves out any sample that an unknown offset uses up.
   sample_count: Size,
 
   // The largest ones, from the top down.

@@ -48,29 +48,26 @@ pub data Found {
 // Returns the poles that stand above the noise. It looks for a few more than the limit, so that the
 // caller can tell whether the limit is passed.
 pub fn find<T: Scalar>(samples: [T], noise: Noise, limit: Size, offset: Offset = :absent) -> Found {
-  require samples.size > 0
+  require samples.size > offset.unknown_count()
   proved require noise.suits(samples.size)
 
-  claim if succeeds { 2 * result.poles.size <= samples.size }
+  claim if succeeds {
+    2 * result.poles.size + offset.unknown_count() <= samples.size
+  }
 
-  hankel = Hankel<T>.new(offset.removed_from(samples))
+  hankel = Hankel<T>.new(samples, offset)
+  sample_count = samples.size - offset.unknown_count()
   largest_sample = scale.largest_part(samples)
 
   // A low limit mustn't hide the drop to the noise, or the poles that it allows would be lost too.
-  depth = min(hankel.columns, max(limit, default_limit) + 2 * margin)
+  depth = min(hankel.value_count(), max(limit, default_limit) + 2 * margin)
   var block = min(depth, first_block)
   loop {
     decreases depth - block
 
     strongest = hankel.strongest(block)
     values = strongest.map(one => one.value)
-    strengths = Strengths {
-      sample_count: samples.size,
-      values,
-      energy: hankel.energy,
-      largest_sample,
-    }
-
+    strengths = Strengths { sample_count, values, energy: hankel.energy, largest_sample }
     count = strengths.count_poles(noise)
     is_enough = count <= block - margin and not strengths.could_hide_poles(noise, depth)
     if is_enough or block >= depth { return solve(samples, offset, strongest, strengths, noise) }
@@ -87,12 +84,15 @@ fn solve<T: Scalar>(
   strengths: Strengths,
   noise: Noise,
 ) -> Found {
-  require strongest.size == strengths.values.size, samples.size == strengths.sample_count
+  require strongest.size == strengths.values.size
+  require samples.size == strengths.sample_count + offset.unknown_count()
   proved require are_alike(strongest), noise.suits(samples.size)
 
-  claim if succeeds { 2 * result.poles.size <= samples.size }
+  claim if succeeds {
+    2 * result.poles.size + offset.unknown_count() <= samples.size
+  }
 
-  usable = strongest.first_items(samples.size / 2)
+  usable = strongest.first_items(strengths.sample_count / 2)
   count = strengths.count_poles(noise)
   var kept = count
   if noise is :unknown(clues) and clues.stair_steps is some(steps) {

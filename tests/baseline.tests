@@ -7,6 +7,7 @@ import ./signals { Wave, are_near, complex_samples, real_samples, written_to }
 const cooling = Wave { decay_rate: 1.0 / 900.0, amplitude: 65.0 }
 const halving = Wave { decay_rate: F64(2).ln(), amplitude: 8.0 }
 const capacitor = Wave { decay_rate: 1.0, amplitude: 5.0 }
+const estimated = Options { baseline: :estimated }
 
 fn samples_on(level: F64, waves: [Wave], size: Size, interval: F64) -> List<F64> {
   real_samples(waves, size, interval).map(x => level + x)
@@ -31,7 +32,7 @@ test "there's no baseline by default, so a level is a tone" {
 }
 
 test "a cooling curve is a baseline and one tone, and the value and the errors include both" {
-  options = Options { baseline: :given(21.0), max_poles: each(1, 64) }
+  options = Options { baseline: each(:given(21.0), :estimated), max_poles: each(1, 64) }
   analysis = analyze(samples_on(21.0, [cooling], 60, 30.0), 30.0, options)
   expect has_level(analysis, 21.0, 1e-9) and are_near(analysis.tones, [cooling], 1e-10)
   expect not analysis.tones[0].is_growing and not analysis.has_more
@@ -40,11 +41,40 @@ test "a cooling curve is a baseline and one tone, and the value and the errors i
   expect analysis.check is some(check) and check.signal.is_near(9.917395, 1e-6)
 }
 
+test "the tones that the limit drops don't pull the baseline" {
+  samples = samples_on(21.0, [cooling], 60, 30.0)
+  options = Options { baseline: each(:given(21.0), :estimated) }
+  cut = analyze(samples, 30.0, Options { ..options, max_poles: 0 })
+  expect has_level(cut, 21.0, 1e-9) and cut.baseline == analyze(samples, 30.0, options).baseline
+  expect cut.tones.is_empty() and cut.has_more
+}
+
+test "the held-back samples have no say in the baseline" {
+  samples = samples_on(21.0, [cooling], 60, 30.0)
+  options = Options { baseline: each(:given(21.0), :estimated) }
+  before = analyze(samples, 30.0, options)
+  after = analyze(samples[..54] + List.filled(6, 1000.0), 30.0, options)
+  expect after.baseline == before.baseline and after.tones == before.tones
+}
+
+test "a tone that grows away from its baseline is flagged" {
+  wave = Wave { decay_rate: -0.05, amplitude: 0.01 }
+  analysis = analyze(samples_on(3.0, [wave], 60, 1.0), 1.0, estimated)
+  expect has_level(analysis, 3.0, 1e-9) and are_near(analysis.tones, [wave], 1e-9)
+  expect analysis.tones[0].is_growing
+}
+
+test "an estimated baseline that's too large for a float is refused, though every sample fits" {
+  samples = List.filled_by(20, n => 1e308 * (2.0 - (-0.05 * F64(n)).exp()))
+  expect analyze(samples, 1.0, estimated) fails :out_of_range
+}
+
 test "complex samples have a complex baseline" {
   level = Complex { re: 1.0, im: -2.0 }
   wave = Wave { frequency: -8.0, decay_rate: 3.0, amplitude: 2.0, phase: 0.5 }
   samples = complex_samples([wave], 100, 0.01).map(z => level + z)
-  analysis = analyze_complex(samples, 0.01, Options { baseline: :given_complex(level) })
+  analysis =
+    analyze_complex(samples, 0.01, Options { baseline: each(:given_complex(level), :estimated) })
   expect analysis.baseline is some(found) and (found - level).abs() < 1e-9
   expect are_near(analysis.tones, [wave], 1e-9) and has_errors_under(analysis, 1e-9)
   expect (analysis.complex_value_at(100.0) - level).abs() < 1e-9
@@ -58,15 +88,35 @@ test "a given baseline uses up no samples" {
   expect has_level(empty, 1.0) and empty.tones.is_empty()
 }
 
+test "an estimated baseline uses up one sample" {
+  three = analyze_exact([9.0, 5.0, 3.0], :estimated)
+  expect has_level(three, 1.0, 1e-12) and are_near(three.tones, [halving], 1e-12)
+
+  two = analyze_exact([9.0, 5.0], :estimated)
+  expect has_level(two, 7.0, 1e-12) and two.tones.is_empty() and two.fit_error.is_near(2.0, 1e-12)
+  expect has_level(analyze_exact([9.0], :estimated), 9.0)
+
+  // Estimating the noise takes one more, as it does with no baseline.
+  options = Options { ..estimated, held_back: 0 }
+  expect analyze([9.0, 5.0, 3.0], 1.0, options).tones.is_empty()
+  expect are_near(analyze([9.0, 5.0, 3.0, 2.0], 1.0, options).tones, [halving], 1e-12)
+}
+
+test "no fitted samples give no estimated baseline" {
+  size = each(0, 3)
+  analysis = analyze(List.filled(size, 9.0), 1.0, Options { ..estimated, held_back: size })
+  expect analysis.baseline is none and analysis.tones.is_empty()
+}
+
 test "a baseline doesn't hide the readings' digits" {
   readings = samples_on(1.0 / 3.0, [capacitor], 100, 0.1).map(x => written_to(x, 3))
-  analysis = analyze(readings, 0.1, Options { baseline: :given(1.0 / 3.0) })
+  analysis = analyze(readings, 0.1, Options { baseline: each(:given(1.0 / 3.0), :estimated) })
   expect has_level(analysis, 1.0 / 3.0, 0.001) and are_near(analysis.tones, [capacitor], 0.005)
 }
 
 test "a float's own rounding of a large baseline isn't a tone" {
   level = each(101_325.0, -1e10)
-  options = Options { baseline: :given(level), noise: each(none, 0.0) }
+  options = Options { baseline: each(:given(level), :estimated), noise: each(none, 0.0) }
   found = analyze(samples_on(level, [capacitor], 80, 0.5), 0.5, options).tones
   expect are_near(found, [capacitor], 1e-5)
 }
@@ -94,9 +144,10 @@ test "zeros have no tones whatever is given, and the errors show the difference"
   expect analysis.check is some(check) and check.error.is_near(5.0, 1e-12)
 }
 
-test "samples that all equal the baseline have no tones" {
+test "equal samples are exactly their baseline, and have no tones" {
   level = each(21.3, 0.0, -1.7e308, 5e-324)
-  analysis = analyze(List.filled(each(2, 20, 50), level), 1.0, Options { baseline: :given(level) })
+  options = Options { baseline: each(:given(level), :estimated) }
+  analysis = analyze(List.filled(each(2, 20, 50), level), 1.0, options)
   expect has_level(analysis, level) and analysis.tones.is_empty() and analysis.fit_error == 0.0
 }
 
