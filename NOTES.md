@@ -50,3 +50,7 @@ None.
 - A baseline with an imaginary part that's given for real samples is refused, as `bad_baseline`.
 - An estimated baseline that's too large for a float fails the call, as `out_of_range`.
 - Only the fitted samples decide whether a signal is all zeros, or all equal.
+- With an estimated baseline, an exact ramp is one tone that decays very slowly. So is an exponential
+  that grows or fades by under 3 parts in 10^8 over the whole record.
+- `max_poles` ranks the tones on the samples less the baseline. So it keeps a tone that cancels a
+  huge baseline ahead of the others.

@@ -1,6 +1,6 @@
 // Turns poles into modes, and fits each mode's size and phase to the samples.
 
-import math { pi }
+import math { pi, tau }
 import ../numeric/complex { Complex, Scalar }
 import ../numeric/linear { LeastSquares }
 import ./offset { Offset }
@@ -158,6 +158,30 @@ fn split_repeats(modes: [Mode], size: Size) -> List<Mode> {
   }
 
   split
+}
+
+// An unknown offset has a pole of its own, which a ramp repeats, and a parabola repeats twice. The
+// amplitudes that cancel then grow as 1 over the product of the distances from it. So poles that
+// crowd it are spread on a circle that's just wide enough for a float to hold their sum.
+pub fn clear_of_offset(poles: [Complex], offset: Offset, size: Size) -> List<Complex> {
+  claim result.size == poles.size
+
+  :unknown(growth) = offset else return poles
+  center = Complex(growth.exp())
+  var moved = poles.sorted_by(pole => (pole - center).abs())
+  for last in reverse 0..moved.size {
+    count = F64(last + 1)
+    radius = center.re * max(F64(split_by).pow(1.0 / count) / F64(size), 2.0 * steady_below)
+    if (moved[last] - center).abs() < radius {
+      for k in 0..=last {
+        moved[k] = center - Complex.polar(radius, tau * F64(k) / count)
+      }
+
+      break
+    }
+  }
+
+  moved
 }
 
 fn Mode.tilted(self, tilt: F64) -> Mode { Mode { ..self, growth: @growth + tilt } }

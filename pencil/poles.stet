@@ -113,7 +113,8 @@ fn solve<T: Scalar>(
 
   values = strengths.values
   clearance = if 0 < kept < values.size { values[kept - 1] / values[kept] } else { 0.0 }
-  Found { poles: solve_pencil(usable[..kept]), clearance, is_noisy }
+  poles = modes.clear_of_offset(solve_pencil(usable[..kept]), offset, samples.size)
+  Found { poles, clearance, is_noisy }
 }
 
 // Where ringing is about a step high, its rounding error rings with it, and in a long record stands
@@ -174,7 +175,7 @@ fn worst_miss<T: Scalar>(signal: [Singular<T>], samples: [T], offset: Offset, st
   require steps.size == samples.size
   proved require are_alike(signal)
 
-  misses = modes.unexplained(modes_of(signal, samples.size), samples, offset)
+  misses = modes.unexplained(modes_of(signal, offset, samples.size), samples, offset)
   scale.largest_part(List.filled_by(steps.size, n => misses[n] / steps[n]))
 }
 
@@ -187,7 +188,8 @@ fn ends_with_mirror<T: Scalar>(signal: [Singular<T>], samples: [T], offset: Offs
   last = signal.size - 1
   if signal[last].value <= signal[last - 1].value / mirror_ratio { return false }
 
-  (with_last, without) = (modes_of(signal, samples.size), modes_of(signal[..last], samples.size))
+  with_last = modes_of(signal, offset, samples.size)
+  without = modes_of(signal[..last], offset, samples.size)
   if with_last.size != without.size { return false }
 
   // Drift can pair with a strong constant, as a wave that's too slow to show in the record.
@@ -204,10 +206,10 @@ fn wave_count(found: [Mode], size: Size) -> Size {
   found.count(mode => mode.is_pair and mode.turn * F64(size) >= pi)
 }
 
-fn modes_of<T: Scalar>(signal: [Singular<T>], size: Size) -> List<Mode> {
+fn modes_of<T: Scalar>(signal: [Singular<T>], offset: Offset, size: Size) -> List<Mode> {
   proved require are_alike(signal)
 
-  modes.of_poles<T>(solve_pencil(signal), size)
+  modes.of_poles<T>(modes.clear_of_offset(solve_pencil(signal), offset, size), size)
 }
 
 // The vectors span the sequences z^n. Moving on by one sample multiplies each of those by its z, so

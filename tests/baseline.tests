@@ -170,3 +170,35 @@ test "real samples can't be given a baseline with an imaginary part" {
   expect has_level(analyze_exact([9.0, 5.0], :given_complex(Complex(1.0))), 1.0)
   expect "{Problem.bad_baseline}" == "the baseline has to be finite, and real if the samples are"
 }
+
+test "a ramp is matched by a finite baseline and a tone that cancel" {
+  samples = List.filled_by(each(5, 20, 50, 51), n => 1.0 + F64(n) / 7.0)
+  analysis = analyze(samples, 1.0, estimated)
+  expect analysis.baseline is some(level) and level.re.is_finite()
+  expect has_errors_under(analysis, 1e-5)
+  expect analysis.tones.size == 1 and not analysis.tones[0].is_growing
+}
+
+test "so is the very start of a slow decay or growth" {
+  rate = each(1.0, -1.0) * F64(10).powi(-each(3..16))
+  samples = List.filled_by(30, n => (-rate * F64(n)).expm1() / rate)
+  expect has_errors_under(analyze(samples, 1.0, estimated), 1e-4)
+}
+
+test "a parabola or a cubic is matched too, in real or complex samples" {
+  (size, power) = (each(12, 21, 30), each(1..=3))
+  samples = List.filled_by(size, n => (F64(n) / F64(size) - 0.3).powi(power))
+  turned = samples.map(x => Complex.polar(x, 1.0))
+  options = Options { ..estimated, noise: 0.0 }
+  expect has_errors_under(analyze(samples, 1.0, options), 1e-5)
+  expect has_errors_under(analyze_complex(turned, 1.0, options), 1e-5)
+}
+
+test "a limit keeps the tone that cancels a ramp's baseline" {
+  var samples = real_samples([Wave { frequency: 0.13 }], 60, 1.0)
+  for n in 0..samples.size { samples[n] += 0.0005 * F64(n) }
+
+  cut = analyze(samples, 1.0, Options { ..estimated, max_poles: each(1, 2) })
+  expect cut.baseline == analyze(samples, 1.0, estimated).baseline
+  expect cut.has_more and cut.fit_error.is_near(F64(0.5).sqrt(), 0.01)
+}
