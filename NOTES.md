@@ -54,3 +54,6 @@ None.
   that grows or fades by under 3 parts in 10^8 over the whole record.
 - `max_poles` ranks the tones on the samples less the baseline. So it keeps a tone that cancels a
   huge baseline ahead of the others.
+- Unless `noise` is given, readings that rest within half a step of a given baseline are taken as its
+  rounding, so that difference isn't a tone. Resting takes 16 equal readings in a row, or a quarter of
+  a short record and at least 5.

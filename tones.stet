@@ -298,12 +298,20 @@ fn find_model<T: Scalar>(samples: [T], interval: F64, options: Options) -> Model
   found = find_poles(samples, scaled, exponent, offset, options) catch _ { fail :no_convergence }
   fit = modes.fit(modes.of_poles<T>(found.poles, samples.size), scaled, found.tilt, offset)
 
+  // The rounding of a given baseline looks like an error in it. A tone that's fitted to that can
+  // overshoot it by up to a half.
+  var components = fit.components
+  if given is some(level) and options.noise is none {
+    height = 1.5 * rounding.resting_error(samples, level).ldexp(-exponent)
+    components.retain(one => not one.is_drift_under(height, samples.size))
+  }
+
   // The level is fixed by now, so the tones that the limit drops can't pull it.
-  kept = limit.cut(fit.components, Offset.known(fit.level).removed_from(scaled), options.max_poles)
+  kept = limit.cut(components, Offset.known(fit.level).removed_from(scaled), options.max_poles)
   Model {
     baseline: if is_estimated { baseline_of<T>(fit.level, exponent) } else { given },
     tones: tones_of(kept, interval, exponent),
-    has_more: kept.size < fit.components.size,
+    has_more: kept.size < components.size,
   }
 }
 

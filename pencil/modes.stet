@@ -203,6 +203,11 @@ fn Mode.samples<T: Scalar>(self, weight: Complex, size: Size) -> List<T> {
 // since it may not fit in a float until the samples' scale is put back.
 pub data Component { mode: Mode, log_amplitude: F64, phase: F64, strength: F64 }
 
+// Whether it makes less than half a cycle in a record of this size, and stays under the height.
+pub fn Component.is_drift_under(self, height: F64, size: Size) -> Bool {
+  @mode.turn.abs() * F64(size) < pi and @log_amplitude + @mode.log_peak(size) < height.ln()
+}
+
 pub data Fit {
   // From the strongest down.
   components: List<Component>,

@@ -2,10 +2,14 @@
 
 import math
 import ../numeric/complex { Complex, Scalar }
+import ./digits
 import ./noise { Clues }
 
 // This many readings in a row seldom come again by chance.
 const pattern_size = 16
+
+// It's a hair over a half, since a level that's midway between two steps may be read as either.
+const half_step = 0.501
 
 pub fn clues<T: Scalar>(samples: [T]) -> Clues {
   claim if result.stair_steps is some(steps) { steps.size == samples.size }
@@ -76,6 +80,31 @@ fn noise_level<T: Scalar>(samples: [T]) -> F64 {
 fn is_settled(run: Size, sample_count: Size) -> Bool { run >= max(5, sample_count / 4) }
 
 fn distance<T: Scalar>(a: T, b: T) -> F64 { (a - b).to_complex().abs() }
+
+// A level that's between two steps is read with the same error for as long as the signal rests on
+// it. Returns that error's size, or 0 if the readings don't rest within half a step of the level.
+pub fn resting_error<T: Scalar>(samples: [T], level: Complex) -> F64 {
+  steps = digits.steps(samples) else List.filled(samples.size, Complex(0.0))
+  re = part_resting_error(samples.map(x => x.to_complex().re), steps.map(step => step.re), level.re)
+  im = part_resting_error(samples.map(x => x.to_complex().im), steps.map(step => step.im), level.im)
+  re.hypot(im)
+}
+
+fn part_resting_error(readings: [F64], steps: [F64], level: F64) -> F64 {
+  require steps.size == readings.size
+
+  nearest = readings.find_min_by(reading => (reading - level).abs()) else return 0.0
+  error = (readings[nearest] - level).abs()
+
+  // A signal that comes to rest in a jump or two doesn't show how fine its step is.
+  var step = steps[nearest]
+  if Stairs.of(readings) is some(stairs) and stairs.runs.size > 2 { step = max(step, stairs.step) }
+
+  rests_there = readings
+    .split_where(reading => reading != readings[nearest])
+    .any(run => run.size >= pattern_size or is_settled(run.size, readings.size))
+  if rests_there and error <= half_step * step { error } else { 0.0 }
+}
 
 // Returns the standard deviation that each sample's rounding counts for, given its parts' steps.
 pub fn deviations<T: Scalar>(samples: [T], steps: [Complex]) -> List<F64> {
