@@ -1,6 +1,6 @@
 // Keeps very large and very small numbers from overflowing or underflowing when they're squared.
 
-import ./complex { Scalar }
+import ./complex { Complex, Scalar }
 import ./linear
 
 // Divides finite values by the power of two that brings the largest near 1, and returns its
@@ -21,6 +21,19 @@ pub fn largest_part<T: Scalar>(values: [T]) -> F64 {
   }
 
   largest
+}
+
+// Halfway between the least and the greatest, in each part. It's 0 for no values.
+pub fn midrange<T: Scalar>(values: [T]) -> T {
+  first = values.first() else return T(0.0)
+  var low = first.to_complex(), high = low
+  for x in values {
+    z = x.to_complex()
+    low = Complex { re: min(low.re, z.re), im: min(low.im, z.im) }
+    high = Complex { re: max(high.re, z.re), im: max(high.im, z.im) }
+  }
+
+  T.from_complex(low / 2.0 + high / 2.0)
 }
 
 // It's 0 for no values, and infinite if any of them isn't finite.

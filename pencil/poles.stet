@@ -5,7 +5,7 @@ import math { pi }
 import ../numeric/complex { Complex, Scalar }
 import ../numeric/eigen
 import ../numeric/linear { LeastSquares, Singular }
-import ../numeric/scale
+import ../numeric/scale { midrange }
 import ./hankel { Hankel }
 import ./modes { Mode }
 import ./noise { Noise, Strengths }
@@ -176,7 +176,20 @@ fn worst_miss<T: Scalar>(signal: [Singular<T>], samples: [T], offset: Offset, st
   proved require are_alike(signal)
 
   misses = modes.unexplained(modes_of(signal, offset, samples.size), samples, offset)
-  scale.largest_part(List.filled_by(steps.size, n => misses[n] / steps[n]))
+  worst = most_steps_from(T(0.0), misses, steps)
+
+  // A long rest pulls the fitted level toward one reading, so another level may match them better.
+  if offset is :unknown(_) {
+    min(worst, most_steps_from(midrange(misses), misses, steps))
+  } else {
+    worst
+  }
+}
+
+fn most_steps_from<T: Scalar>(center: T, values: [T], steps: [F64]) -> F64 {
+  require steps.size == values.size
+
+  scale.largest_part(List.filled_by(steps.size, n => (values[n] - center) / steps[n]))
 }
 
 // Whether the last value is the weaker half of a real oscillation. If the noise's level fell

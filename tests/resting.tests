@@ -42,3 +42,11 @@ test "a spike isn't taken for a step that would excuse a wrong baseline" {
   found = analyze([4.0] + List.filled(40, 1.0), 1.0, Options { baseline: :given(0.25) }).tones
   expect found.size == 2 and are_near(found[..1], [Wave { amplitude: 0.75 }], 1e-9)
 }
+
+// The ringing's readings average out at the true level, and the later ones are half a step from it.
+test "ringing that ends on an estimated baseline, midway between two steps, is one tone" {
+  wave = Wave { frequency: 0.1059, decay_rate: each(0.07, 0.1), amplitude: 165.0 }
+  level = each(20.47, 20.53)
+  readings = real_samples([wave], 250, 1.0).map(x => (x + level).round())
+  expect are_near(analyze(readings, 1.0, Options { baseline: :estimated }).tones, [wave], 0.005)
+}
