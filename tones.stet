@@ -349,7 +349,7 @@ fn find_poles<T: Scalar>(
   } else if digits.steps(samples) is some(steps) {
     leveling.find(scaled, steps.map(step => step.ldexp(-exponent)), options.max_poles, offset)
   } else {
-    poles.find(scaled, :unknown(rounding.clues(scaled)), options.max_poles, offset)
+    poles.find(scaled, :unknown(rounding.clues(scaled, offset)), options.max_poles, offset)
   }
 }
 

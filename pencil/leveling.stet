@@ -34,7 +34,7 @@ pub fn find<T: Scalar>(
   }
 
   deviations = rounding.deviations(samples, steps)
-  var clues = rounding.clues(samples)
+  var clues = rounding.clues(samples, offset)
   stair_level = clues.at_least
   clues.at_least = max(stair_level, rounding.white_level(deviations))
 

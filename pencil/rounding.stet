@@ -2,8 +2,10 @@
 
 import math
 import ../numeric/complex { Complex, Scalar }
+import ../numeric/scale { midrange }
 import ./digits
 import ./noise { Clues }
+import ./offset { Offset }
 
 // This many readings in a row seldom come again by chance.
 const pattern_size = 16
@@ -11,16 +13,26 @@ const pattern_size = 16
 // It's a hair over a half, since a level that's midway between two steps may be read as either.
 const half_step = 0.501
 
-pub fn clues<T: Scalar>(samples: [T]) -> Clues {
+pub fn clues<T: Scalar>(samples: [T], offset: Offset) -> Clues {
   claim if result.stair_steps is some(steps) { steps.size == samples.size }
 
   quarter = samples.size.ceil_div(4)
-  quieter_end = min(peak(samples.first_items(quarter)), peak(samples.last_items(quarter)))
+  quieter_end =
+    min(height(samples.first_items(quarter), offset), height(samples.last_items(quarter), offset))
   Clues {
     at_least: noise_level(samples),
     stair_steps: Stairs.of(samples).map(stairs => List.filled(samples.size, stairs.step)),
-    is_uneven: peak(samples) > 8.0 * quieter_end,
+    is_uneven: height(samples, offset) > 8.0 * quieter_end,
   }
+}
+
+// An unknown offset's level mustn't decide which tones are found, so there it's measured from the
+// samples' own middle, and not from 0.
+fn height<T: Scalar>(samples: [T], offset: Offset) -> F64 {
+  if offset is not :unknown(_) { return peak(samples) }
+
+  middle = midrange(samples)
+  peak(samples.map(x => x - middle))
 }
 
 pub fn peak<T: Scalar>(samples: [T]) -> F64 {
