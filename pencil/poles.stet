@@ -59,6 +59,11 @@ pub fn find<T: Scalar>(samples: [T], noise: Noise, limit: Size, offset: Offset =
   sample_count = samples.size - offset.unknown_count()
   largest_sample = scale.largest_part(samples)
 
+  // An offset may leave less than its own rounding, and that can be too small to square.
+  if hankel.energy <= (F64.epsilon() * largest_sample).powi(2) {
+    return Found { poles: [], clearance: 0.0, is_noisy: false }
+  }
+
   // A low limit mustn't hide the drop to the noise, or the poles that it allows would be lost too.
   depth = min(hankel.value_count(), max(limit, default_limit) + 2 * margin)
   var block = min(depth, first_block)

@@ -88,3 +88,11 @@ test "no samples give more unknowns than there are samples" (first: i8, rest: Li
     <= samples.size
   expect not analysis.tones.any(tone => tone.frequency == 0.0 and tone.decay_rate == 0.0)
 }
+
+// Once the baseline is gone, the squares of what's left would underflow.
+test "a part that's lost in the rounding of the other part's baseline gives no tones" {
+  height = F64(10).powi(-each(70, 78, 80, 145, 150, 155, 160, 300))
+  samples = with_noise(List.filled(40, 0.0), height, 1).map(im => Complex { re: 1.0, im })
+  options = Options { baseline: each(:estimated, :given(1.0)) }
+  expect analyze_complex(samples, 1.0, options).tones.is_empty()
+}
