@@ -175,6 +175,19 @@ pub fn analyze(samples: [F64], interval: F64, options: Options = Options {}) -> 
       <= fitted_count(samples.size, options)
   }
 
+  claim if succeeds { has_chosen_baseline(result, samples.size, options) }
+  claim if succeeds and result.baseline is some(level) { level.re.is_finite() and level.im == 0.0 }
+
+  // Equal samples are their own baseline.
+  claim if is_valid
+      and estimates_baseline(samples.size, options)
+      and samples.all(x => x == samples[0]) {
+    succeeds
+      and result.tones.is_empty()
+      and result.baseline is some(level)
+      and level.re == samples[0]
+  }
+
   claim if succeeds { real_pole_count(result.tones, interval) <= options.max_poles }
   claim if succeeds { checks_the_rest(result, samples.size, options) }
 
@@ -201,6 +214,18 @@ pub fn analyze_complex(samples: [Complex], interval: F64, options: Options = Opt
   claim if succeeds {
     4 * result.tones.size + 2 * estimated_count(result.baseline, options)
       <= 2 * fitted_count(samples.size, options)
+  }
+
+  claim if succeeds { has_chosen_baseline(result, samples.size, options) }
+  claim if succeeds and result.baseline is some(level) {
+    level.re.is_finite() and level.im.is_finite()
+  }
+
+  // Equal samples are their own baseline.
+  claim if is_valid
+      and estimates_baseline(samples.size, options)
+      and samples.all(z => z == samples[0]) {
+    succeeds and result.tones.is_empty() and result.baseline == samples[0]
   }
 
   claim if succeeds { result.tones.size <= options.max_poles }
@@ -415,6 +440,19 @@ spec fn is_valid_request(sample_count: Int, interval: F64, options: Options) -> 
 
 spec fn fitted_count(sample_count: Int, options: Options) -> Int {
   if options.held_back is some(count) { sample_count - count } else { 9 * sample_count / 10 }
+}
+
+spec fn estimates_baseline(sample_count: Int, options: Options) -> Bool {
+  options.baseline is :estimated and fitted_count(sample_count, options) > 0
+}
+
+spec fn has_chosen_baseline(analysis: Analysis, sample_count: Int, options: Options) -> Bool {
+  match options.baseline {
+    :absent => analysis.baseline is none
+    :given(re) => analysis.baseline is some(found) and identical(found, Complex { re, im: 0.0 })
+    :given_complex(level) => analysis.baseline is some(found) and identical(found, level)
+    :estimated => (analysis.baseline is none) == (fitted_count(sample_count, options) == 0)
+  }
 }
 
 // How many baselines were estimated.
