@@ -29,8 +29,8 @@ pub type Hankel<T: Scalar> {
   // Each row has its part along these taken out.
   offset_basis: List<List<T>>,
 }
-  claim has_rows(@offset_basis, @columns) and @offset_basis.size < @columns
-  claim 0 < @rows and @rows + @columns - 1 <= @spectrum.size
+  claim has_rows(@offset_basis, @columns)
+  claim 0 < @columns - @offset_basis.size <= @rows and @rows + @columns - 1 <= @spectrum.size
   claim @spectrum.size == @fourier.size()
 
 pub fn Hankel.new(samples: [T], offset: Offset = :absent) -> Hankel<T> {
