@@ -51,18 +51,54 @@ fn check_noisy_readings_are_fast(size: Size) {
   // The best of several tries leaves out the moments when the machine was busy.
   var estimated = F64.infinity(), given = F64.infinity()
   for _ in 0..10 {
-    estimated = min(estimated, seconds_to_find_one_tone(readings, tones.Options {}))
-    given = min(given, seconds_to_find_one_tone(readings, tones.Options { noise: 0.001 }))
+    estimated = min(estimated, seconds_to_find(1, readings, tones.Options {}))
+    given = min(given, seconds_to_find(1, readings, tones.Options { noise: 0.001 }))
   }
 
   Console.print("noisy readings took {estimated} s, and {given} s with their noise given")
   if estimated > 3.0 * given { panic("noisy readings were slow") }
 }
 
-fn seconds_to_find_one_tone(readings: [F64], options: tones.Options) -> F64 {
+fn seconds_to_find(tone_count: Size, readings: [F64], options: tones.Options) -> F64 {
   start = Clock.monotonic()
-  if tones.analyze(readings, 1.0, options).tones.size != 1 { panic("there should be one tone") }
+  if tones.analyze(readings, 1.0, options).tones.size != tone_count {
+    panic("the count of tones is wrong")
+  }
+
   (Clock.monotonic() - start).float_seconds()
+}
+
+// The record ends after half of a time constant, long before it settles.
+fn cooling_readings(size: Size) -> List<F64> {
+  var rng = random.new(1)
+  List.filled_by(
+    size,
+    n => (21.0 + 65.0 * (-0.5 * F64(n) / F64(size)).exp() + 0.1 * rng.normal()).round_to(1),
+  )
+}
+
+fn check_long_cooling(size: Size) {
+  options = tones.Options { baseline: :estimated }
+  analysis = tones.analyze(cooling_readings(size), 1.0 / F64(size), options)
+  [tone] = analysis.tones else { panic("a long cooling gave {analysis.tones.size} tones") }
+  is_right = tone.decay_rate.is_near(0.5, 0.001)
+    and analysis.baseline is some(level)
+    and level.re.is_near(21.0, 0.1)
+  if not is_right { panic("a long cooling gave the wrong tone or baseline") }
+}
+
+fn check_baseline_is_fast(size: Size, baseline: tones.Baseline) {
+  readings = cooling_readings(size)
+  var with_baseline = F64.infinity(), without = F64.infinity()
+  for _ in 0..20 {
+    with_baseline = min(with_baseline, seconds_to_find(1, readings, tones.Options { baseline }))
+    without = min(without, seconds_to_find(2, readings, tones.Options {}))
+  }
+
+  Console.print(
+    "cooling took {with_baseline} s with its baseline {baseline}, and {without} s without"
+  )
+  if with_baseline > 2.0 * without { panic("a baseline was slow") }
 }
 
 // The README says about 1 in 1,000, and this allows 2.
@@ -82,5 +118,8 @@ fn main() {
   check_long_record(200_000)
   check_long_discharge(100_000)
   check_noisy_readings_are_fast(10_000)
+  check_long_cooling(200_000)
+  check_baseline_is_fast(5000, :estimated)
+  check_baseline_is_fast(5000, :given(21.0))
   for size in [4, 8, 20, 50] { check_false_alarms(size) }
 }
