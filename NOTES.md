@@ -1,7 +1,9 @@
 # Notes
 
 ## Open questions
-None.
+- Should a given baseline that's wrong by under half a step give a tone, where the readings rest on
+  it? Today twenty readings of 0.333, given 1/3, give none, since rule 8 outranks the rule that the
+  difference is a tone. `fit_error` shows it, and `noise: 0` gives the tone.
 
 ## Rules that must always hold
 1. The tones that I get are the ones in my signal, and noise isn't reported as a tone.
@@ -57,3 +59,4 @@ None.
 - Unless `noise` is given, readings that rest within half a step of a given baseline are taken as its
   rounding, so that difference isn't a tone. Resting takes 16 equal readings in a row, or a quarter of
   a short record and at least 5.
+- A tone under about 10^-15 of the baseline is taken for a float's rounding, even with `noise: 0`.

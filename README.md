@@ -45,10 +45,11 @@ of `cos(x)`, and their frequencies may be negative.
 | In an `Analysis` | |
 |-|-|
 | `tones` | From the strongest down. `is_growing` flags each one whose decay rate is negative. |
-| `fit_error` | What the tones leave unexplained in the fitted samples, as a root mean square. |
-| `check` | The same `error` for the samples that were held back, beside the size of the `signal` there. It's none if none were. |
+| `baseline` | The steady level under the tones, as a `Complex` whose `im` is 0 for real samples. It's none unless you ask for one. |
+| `fit_error` | What the baseline and the tones leave unexplained in the fitted samples, as a root mean square. |
+| `check` | The same `error` for the samples that were held back, beside the size of the `signal` there, measured from the baseline or else from 0. It's none if none were. |
 | `has_more` | `max_poles` cut the list short. |
-| `value_at(t)`, `complex_value_at(t)` | The sum of the tones at any time. A `Tone` has these too. |
+| `value_at(t)`, `complex_value_at(t)` | The sum of the baseline and the tones at any time. A `Tone` has these too. |
 
 Trust the tones if `fit_error` is about your noise level and `check.error` is near it. An empty list
 with a large `fit_error` means that the samples are noise, are too few, or aren't a few tones.
@@ -60,15 +61,56 @@ A third argument sets options, as in `tones.Options { noise: 0.05, held_back: 20
 | `held_back` | A tenth, rounded up | How many of the last samples to keep for the check. |
 | `noise` | Estimated | The noise's standard deviation. Give 0 for exact data. For complex samples it covers both parts, so it's 1.41 times that of each. |
 | `max_poles` | 64 | The most poles to report. A real oscillation takes two, and any other tone one. |
+| `baseline` | `:absent` | Or `:estimated`, `:given(level)` or `:given_complex(level)`. See below. |
 
 A call fails with a `tones.Problem` if a sample isn't finite, the interval or an option makes no
-sense, a tone's numbers don't fit in a float, or the solver doesn't converge. An amplitude that's too
-small for a float is given as 0.
+sense, a tone's numbers or an estimated baseline don't fit in a float, or the solver doesn't converge.
+An amplitude that's too small for a float is given as 0.
+
+## Signals that settle on a baseline
+
+A cooling object settles at the room's temperature. By default that level comes back as a tone, with
+a rate of its own, and in noise that spoils both. Ask for a baseline, which is perfectly steady:
+
+```stet
+import signal/tones
+
+fn main() {
+  interval = 30.0  // In seconds.
+  readings = List.filled_by(60, n => (21.0 + 65.0 * (-F64(n) * interval / 900.0).exp()).round_to(1))
+
+  analysis = tones.analyze(readings, interval, tones.Options { baseline: :estimated })
+  if analysis.baseline is some(room) and analysis.tones.first() is some(cooling) {
+    // This prints "It settles at 21.0 degrees, with a time constant of 15.0 minutes".
+    (degrees, minutes) = (room.re.to_fixed(1), (1.0 / cooling.decay_rate / 60.0).to_fixed(1))
+    Console.print("It settles at {degrees} degrees, with a time constant of {minutes} minutes")
+  }
+}
+```
+
+The baseline isn't a tone. It's never listed or flagged, takes none of `max_poles`, and is the same
+whichever tones that limit drops. The held-back samples have no say in it.
+
+**An estimated baseline** is found together with the tones, even if the record ends long before it
+settles, and is reported even if it's under the noise. It uses up one fitted sample, so n of them
+give at most (n - 1) / 2 poles, and none give no baseline. Adding an amount to every sample moves
+only the baseline, apart from rounding. That includes how the readings' digits are judged, if the
+amount changes them.
+
+**A given baseline,** as in `:given(21.0)`, comes back exactly, and gives a more exact rate. Give it
+and don't subtract it yourself, which hides the readings' digits. If it's wrong, the difference is an
+ordinary tone, unless the samples are all zeros, or the readings rest on it to within their rounding,
+as 0.333 does on 1/3. One that isn't finite, or that has an imaginary part where the samples are
+real, is refused as `bad_baseline`.
+
+**A ramp, or the very start of a slow decay, can't tell where it will settle.** There the estimated
+baseline and a tone may be huge and cancel, and the tone may be flagged as growing, so use only
+`value_at`. If `max_poles` drops such a tone, the baseline stays huge, and so are the errors.
 
 ## Getting good answers
 
-- Each pole needs two fitted samples, and estimating the noise needs one more. Noisy data needs
-  several more.
+- Each pole needs two fitted samples. Estimating the noise needs one more, and so does estimating a
+  baseline. Noisy data needs several more.
 - Noise is taken to be white, apart from rounding. Drift or hum will come back as extra tones, unless
   you set `noise` above it.
 - Noise that has been through a recorder's anti-alias filter isn't white, so it needs `noise` too.
@@ -87,7 +129,8 @@ small for a float is given as 0.
   huge amplitudes that cancel, so use their rates and `value_at`, and not their amplitudes.
 
 With a few tones, 10,000 samples take about 0.05 s, and a million take 8 s and 160 MB. Using all 64
-poles takes about ten times as long. A million rounded readings take about 12 s and 190 MB.
+poles takes about ten times as long. A million rounded readings take about 12 s and 190 MB. A
+baseline adds up to a third to the time.
 
 ## Rounded readings
 
@@ -139,13 +182,15 @@ Of both `analyze` and `analyze_complex`, for every input:
 - No call panics, and every analysis ends. Running out of memory isn't covered.
 - Bad input is refused. Good input can fail only as `out_of_range` or `no_convergence`, but that
   those are rare is only tested.
-- A signal of all zeros gives an empty list.
-- The tones never have more unknowns than the fitted samples have numbers, and never take more poles
-  than `max_poles`.
+- A signal of all zeros gives an empty list, whatever the baseline.
+- The tones and an estimated baseline together never have more unknowns than the fitted samples have
+  numbers. The tones never take more poles than `max_poles`.
+- There's no baseline by default, and a given one comes back exactly. An estimated one is reported
+  exactly when a sample was fitted. Equal samples give their value as that baseline, and no tones.
 - A tone is flagged as growing exactly when its decay rate is negative.
 - If two records differ only in their held-back samples, and both are analyzed, they get the same
-  tones and the same `has_more`. `check.held_back` is the number of samples that weren't fitted.
-- Real samples never give a negative frequency.
+  baseline, tones and `has_more`. `check.held_back` is the number of samples that weren't fitted.
+- Real samples never give a negative frequency, or a baseline with an imaginary part.
 
 Of the steps inside:
 
@@ -158,9 +203,9 @@ Of the steps inside:
 
 ## What's checked on every call
 
-A tone's numbers are finite, and no two tones have both the same frequency and the same decay rate.
-A call that would break either rule fails as `out_of_range`. It's proved that no answer gets past
-these checks.
+A tone's numbers and an estimated baseline are finite, and no two tones have both the same frequency
+and the same decay rate. A call that would break either rule fails as `out_of_range`. It's proved
+that no answer gets past these checks.
 
 ## What's only tested
 
@@ -180,3 +225,11 @@ that changes range at a leading 2, once its readings are rounded to the shorter 
 Each mistake is as rare in drawn fixed-step readings that settle: up to 4,000 samples of ringing, or
 of a short tone on a slow exponential, and up to 1,000 of a converter's counts that are written to 3
 to 8 digits.
+
+An estimated baseline's value is only tested, unless the samples are equal. So is it that adding an
+amount moves only the baseline, and that `max_poles` doesn't move it. For one decay in white noise,
+in records of 20 to 400 samples and 0.05 to 40 time constants, the level and the rate scatter at most
+1.5 times as much as a plain least-squares fit's, and usually 1.1 to 1.2 times. Where noise all but
+hides the curve's bend, both give a wild level now and then, and this one's can be wilder. Of drawn
+exact or rounded records that settle on a given or estimated baseline, with one or two tones and 60
+to 1,000 samples, at most 1 in 100 gets a false tone or loses one.
