@@ -90,14 +90,14 @@ pub fn Hankel.strongest(self, count: Size) -> List<Singular<T>> {
     for _ in 0..refining_passes {
       invariant block.size == count and has_rows(block, @columns)
 
-      for edit vector in block { vector = @times(vector) }
+      @multiply(edit block)
       _ = linear.orthonormalize(edit block)
-      for edit vector in block { vector = @adjoint_times(vector) }
+      @multiply_by_adjoint(edit block)
       _ = linear.orthonormalize(edit block)
     }
   }
 
-  for edit vector in block { vector = @times(vector) }
+  @multiply(edit block)
   linear.singular_values(block)
 }
 
@@ -128,18 +128,20 @@ fn Hankel.without_offset(self, take row: List<T>) -> List<T> {
   rest
 }
 
-fn Hankel.times(self, vector: [T]) -> List<T> {
-  require vector.size == @columns
+fn Hankel.multiply(self, edit block: [List<T>]) {
+  proved require has_rows(block, @columns)
 
-  claim result.size == @rows
+  claim has_rows(block, @rows)
 
-  @convolve(@without_offset(vector))
+  for edit vector in block { vector = @convolve(@without_offset(vector)) }
 }
 
-fn Hankel.adjoint_times(self, vector: [T]) -> List<T> {
-  require vector.size == @rows
+fn Hankel.multiply_by_adjoint(self, edit block: [List<T>]) {
+  proved require has_rows(block, @rows)
 
-  claim result.size == @columns
+  claim has_rows(block, @columns)
 
-  @without_offset(@convolve(vector.map(x => x.conj())).map(x => x.conj()))
+  for edit vector in block {
+    vector = @without_offset(@convolve(vector.map(x => x.conj())).map(x => x.conj()))
+  }
 }
