@@ -1,9 +1,10 @@
 # Notes
 
 ## Open questions
-- Should a given baseline that's wrong by under half a step give a tone, where the readings rest on
-  it? Today twenty readings of 0.333, given 1/3, give none, since rule 8 outranks the rule that the
-  difference is a tone. `fit_error` shows it, and `noise: 0` gives the tone.
+- Should the held-back samples count in finding the strike? Today they don't: the strike, and the
+  mean that it's measured from, come from the other samples. Rule 6 outranks "the farthest sample",
+  since a held-back sample that moved the start would change the tones. So a strike among them is
+  missed, and shows in `check.error`. With `held_back: 0`, every sample counts.
 
 ## Rules that must always hold
 1. The tones that I get are the ones in my signal, and noise isn't reported as a tone.
@@ -21,6 +22,10 @@
     of `max_poles`. Tones that the limit drops don't pull it.
 12. A given baseline comes back exactly, and real samples never get one with an imaginary part.
 13. Rounding is judged on the readings as I passed them, with or without a baseline.
+14. Starting at the strike gives the baseline, tones and errors that I'd get by cutting the record at
+    the reported start myself, and holding back as many samples.
+15. Starting at the strike changes neither how many samples are held back nor what's refused as bad
+    input. With the option off, the start is 0.
 
 ## Other rules
 - The same samples always give the same answer.
@@ -60,3 +65,7 @@
   rounding, so that difference isn't a tone. Resting takes 16 equal readings in a row, or a quarter of
   a short record and at least 5.
 - A tone under about 10^-15 of the baseline is taken for a float's rounding, even with `noise: 0`.
+- In finding the strike, distances tie if only a float's rounding separates them, which is about
+  10^-15 of the largest sample or the baseline. So 13.81 and 5.81 tie around 9.81. Real samples that
+  are measured from 0 are compared exactly.
+- If every sample is held back, the start is 0.
