@@ -16,10 +16,11 @@ import ./pencil/modes { Component, Mode }
 import ./pencil/offset { Offset }
 import ./pencil/poles { Found }
 import ./pencil/rounding
+import ./pencil/strike
 
 pub type Complex = complex.Complex
 
-// One component of a signal. With t counted from the first sample, a real one is
+// One component of a signal. With t counted from the analysis's `start`, a real one is
 //
 //     amplitude * exp(-decay_rate * t) * cos(2 * pi * frequency * t + phase)
 //
@@ -42,7 +43,7 @@ pub type Tone {
 
 pub Tone is Equal
 
-// The tone's value at a time that's counted from the first sample.
+// The tone's value at a time that's counted from the analysis's `start`.
 pub fn Tone.value_at(self, time: F64) -> F64 { @complex_value_at(time).re }
 
 pub fn Tone.complex_value_at(self, time: F64) -> Complex { @value_after(time, 1.0) }
@@ -85,6 +86,10 @@ pub data Options {
   // The most poles to report. A real oscillation takes two, and any other tone takes one.
   max_poles: Size = poles.default_limit,
   baseline: Baseline = :absent,
+
+  // Skips the samples before the strike. Of those that aren't held back, that's the first one
+  // that's farthest from the given baseline, from their mean if it's estimated, or else from 0.
+  start_at_strike: Bool = false,
 }
 
 pub data Analysis {
@@ -102,6 +107,10 @@ pub data Analysis {
 
   // This is none if no samples were held back.
   check: Check?,
+
+  // The index of the first sample that was fitted. Time is counted from it, and the samples before
+  // it count in neither error. It's 0 unless `start_at_strike` is set.
+  start: Size = 0,
 }
 
 // How well the baseline and the tones predict the samples that were held back.
@@ -117,7 +126,7 @@ pub data Check {
   signal: F64,
 }
 
-// The sum of the baseline and the tones at a time that's counted from the first sample.
+// The sum of the baseline and the tones at a time that's counted from the sample at `start`.
 pub fn Analysis.value_at(self, time: F64) -> F64 { @complex_value_at(time).re }
 
 pub fn Analysis.complex_value_at(self, time: F64) -> Complex {
@@ -264,7 +273,7 @@ fn analyze_any<T: Scalar>(samples: [T], interval: F64, options: Options) -> Anal
   claim if succeeds {
     identical(
       Model { baseline: result.baseline, tones: result.tones, has_more: result.has_more },
-      find_model(samples[..fitted_count(samples.size, options)], interval, options),
+      find_model(samples[result.start..fitted_count(samples.size, options)], interval, options),
     )
   }
 
@@ -278,6 +287,27 @@ fn analyze_any<T: Scalar>(samples: [T], interval: F64, options: Options) -> Anal
 
   held_back = options.held_back else samples.size.ceil_div(10)
   if held_back > samples.size { fail :too_many_held_back }
+
+  // A held-back sample that could move the start would have a say in the tones.
+  start = find_start(samples[..samples.size - held_back], options)
+  Analysis { ..fit_and_check(samples[start..], held_back, interval, options), start }
+}
+
+fn find_start<T: Scalar>(samples: [T], options: Options) -> Size {
+  if not options.start_at_strike { return 0 }
+
+  // A distance or a sum could overflow at the samples' own scale.
+  (scaled, exponent) = normalize_with(samples, options.baseline)
+  strike.find(scaled, options.baseline.offset(exponent))
+}
+
+fn fit_and_check<T: Scalar>(
+  samples: [T],
+  held_back: Size,
+  interval: F64,
+  options: Options,
+) -> Analysis fails Problem {
+  require held_back <= samples.size
 
   fitted = samples.size - held_back
   Model { baseline, tones, has_more } = find_model(samples[..fitted], interval, options)
@@ -318,7 +348,7 @@ fn find_model<T: Scalar>(samples: [T], interval: F64, options: Options) -> Model
   if samples.all(x => x.to_complex().is_zero()) { return Model { baseline: given } }
 
   // The solver squares the samples, which could overflow or underflow at their own scale.
-  (scaled, exponent) = normalize(samples, at_least: largest_part([given else Complex(0.0)]))
+  (scaled, exponent) = normalize_with(samples, options.baseline)
   offset = options.baseline.offset(exponent)
   found = find_poles(samples, scaled, exponent, offset, options) catch _ { fail :no_convergence }
   fit = modes.fit(modes.of_poles<T>(found.poles, samples.size), scaled, found.tilt, offset)
@@ -338,6 +368,11 @@ fn find_model<T: Scalar>(samples: [T], interval: F64, options: Options) -> Model
     tones: tones_of(kept, interval, exponent),
     has_more: kept.size < components.size,
   }
+}
+
+// Divides the samples by a power of two that suits a given baseline too, and returns its exponent.
+fn normalize_with<T: Scalar>(samples: [T], baseline: Baseline) -> (List<T>, Int) {
+  normalize(samples, at_least: largest_part([baseline.given_level() else Complex(0.0)]))
 }
 
 // It's none if the samples differ, or if there are none.

@@ -1,0 +1,36 @@
+// Finds where a record was struck, so that the quiet samples before that can be skipped.
+
+import math
+import ../numeric/complex { Complex, Scalar }
+import ./offset { Offset }
+
+// Returns the index of the first sample that's farthest from the resting level, or 0 if there are
+// none. The samples and their offset have been scaled to bring the largest near 1.
+pub fn find<T: Scalar>(scaled: [T], offset: Offset) -> Size {
+  claim result < max(scaled.size, 1)
+
+  level = resting_level(scaled, offset)
+  distances = scaled.map(x => (x.to_complex() - level).abs())
+
+  // A float's rounding mustn't break a tie, or adding an amount to every sample could move the
+  // strike. Only a real sample's distance from 0 is exact.
+  slack = if T.is_real() and level.is_zero() { 0.0 } else { 4.0 * F64.epsilon() }
+  farthest = distances.find_max_by(distance => distance) else return 0
+  distances[..farthest].find_where(distance => distance >= distances[farthest] - slack)
+    else farthest
+}
+
+fn resting_level<T: Scalar>(scaled: [T], offset: Offset) -> Complex {
+  match offset {
+    :absent => Complex(0.0)
+    :known(level) => level
+    :unknown(_) => mean(scaled)
+  }
+}
+
+// The sums are exact, so that the rounding doesn't grow with the record's length.
+fn mean<T: Scalar>(values: [T]) -> Complex {
+  re = math.exact_sum(values.map(x => x.to_complex().re))
+  im = math.exact_sum(values.map(x => x.to_complex().im))
+  Complex { re, im } / F64(values.size)
+}
