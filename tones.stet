@@ -181,7 +181,7 @@ pub fn analyze(samples: [F64], interval: F64, options: Options = Options {}) -> 
   // Each pole brings two unknowns: itself and its weight. An estimated baseline is one more.
   claim if succeeds {
     2 * real_pole_count(result.tones, interval) + estimated_count(result.baseline, options)
-      <= fitted_count(samples.size, options)
+      <= fitted_end(samples.size, options) - result.start
   }
 
   claim if succeeds { has_chosen_baseline(result, samples.size, options) }
@@ -199,6 +199,7 @@ pub fn analyze(samples: [F64], interval: F64, options: Options = Options {}) -> 
 
   claim if succeeds { real_pole_count(result.tones, interval) <= options.max_poles }
   claim if succeeds { checks_the_rest(result, samples.size, options) }
+  claim if succeeds { has_valid_start(result, samples.size, options) }
 
   analyze_any(samples, interval, options)
 }
@@ -222,7 +223,7 @@ pub fn analyze_complex(samples: [Complex], interval: F64, options: Options = Opt
   // numbers.
   claim if succeeds {
     4 * result.tones.size + 2 * estimated_count(result.baseline, options)
-      <= 2 * fitted_count(samples.size, options)
+      <= 2 * (fitted_end(samples.size, options) - result.start)
   }
 
   claim if succeeds { has_chosen_baseline(result, samples.size, options) }
@@ -239,12 +240,13 @@ pub fn analyze_complex(samples: [Complex], interval: F64, options: Options = Opt
 
   claim if succeeds { result.tones.size <= options.max_poles }
   claim if succeeds { checks_the_rest(result, samples.size, options) }
+  claim if succeeds { has_valid_start(result, samples.size, options) }
 
   analyze_any(samples, interval, options)
 }
 
-// The held-back samples have no say. Two records that differ only in those get the same baseline
-// and tones.
+// The held-back samples have no say. Two records that differ only in those get the same start,
+// baseline and tones.
 pub proof fn held_back_samples_have_no_say(a: [F64], b: [F64], interval: F64, options: Options) {
   require differ_only_when_held_back(a, b, options)
 
@@ -268,12 +270,35 @@ pub proof fn held_back_complex_samples_have_no_say(
   }
 }
 
+// Starting at the strike gives what cutting the record there would, down to the errors.
+pub proof fn starting_is_cutting(samples: [F64], interval: F64, options: Options) {
+  claim if analyze(samples, interval, options) returns whole {
+    analyze(samples[whole.start..], interval, by_hand(whole, options)) returns cut
+      and identical(cut, Analysis { ..whole, start: 0 })
+  }
+}
+
+pub proof fn starting_is_cutting_complex_samples(
+  samples: [Complex],
+  interval: F64,
+  options: Options,
+) {
+  claim if analyze_complex(samples, interval, options) returns whole {
+    analyze_complex(samples[whole.start..], interval, by_hand(whole, options)) returns cut
+      and identical(cut, Analysis { ..whole, start: 0 })
+  }
+}
+
 fn analyze_any<T: Scalar>(samples: [T], interval: F64, options: Options) -> Analysis fails Problem {
-  // The held-back samples have no say in the baseline or the tones.
+  // The held-back samples have no say in the start, the baseline or the tones.
+  claim if succeeds {
+    result.start == find_start(samples[..fitted_end(samples.size, options)], options)
+  }
+
   claim if succeeds {
     identical(
       Model { baseline: result.baseline, tones: result.tones, has_more: result.has_more },
-      find_model(samples[result.start..fitted_count(samples.size, options)], interval, options),
+      find_model(samples[result.start..fitted_end(samples.size, options)], interval, options),
     )
   }
 
@@ -360,6 +385,8 @@ fn find_model<T: Scalar>(samples: [T], interval: F64, options: Options) -> Model
     height = 1.5 * rounding.resting_error(samples, level).ldexp(-exponent)
     components.retain(one => not one.is_drift_under(height, samples.size))
   }
+
+  prove components.size + components.count(one => one.mode.is_pair) <= found.poles.size
 
   // The level is fixed by now, so the tones that the limit drops can't pull it.
   kept = limit.cut(components, Offset.known(fit.level).removed_from(scaled), options.max_poles)
@@ -470,15 +497,16 @@ spec fn is_valid_request(sample_count: Int, interval: F64, options: Options) -> 
     and (if options.noise is some(noise) { noise.is_finite() and noise >= 0.0 })
     and (if options.baseline is :given(level) { level.is_finite() })
     and (if options.baseline is :given_complex(z) { z.re.is_finite() and z.im.is_finite() })
-    and fitted_count(sample_count, options) >= 0
+    and fitted_end(sample_count, options) >= 0
 }
 
-spec fn fitted_count(sample_count: Int, options: Options) -> Int {
+// The index at which the fitted samples end, and the held-back ones begin.
+spec fn fitted_end(sample_count: Int, options: Options) -> Int {
   if options.held_back is some(count) { sample_count - count } else { 9 * sample_count / 10 }
 }
 
 spec fn estimates_baseline(sample_count: Int, options: Options) -> Bool {
-  options.baseline is :estimated and fitted_count(sample_count, options) > 0
+  options.baseline is :estimated and fitted_end(sample_count, options) > 0
 }
 
 spec fn has_chosen_baseline(analysis: Analysis, sample_count: Int, options: Options) -> Bool {
@@ -486,7 +514,7 @@ spec fn has_chosen_baseline(analysis: Analysis, sample_count: Int, options: Opti
     :absent => analysis.baseline is none
     :given(re) => analysis.baseline is some(found) and identical(found, Complex { re, im: 0.0 })
     :given_complex(level) => analysis.baseline is some(found) and identical(found, level)
-    :estimated => (analysis.baseline is none) == (fitted_count(sample_count, options) == 0)
+    :estimated => (analysis.baseline is none) == (fitted_end(sample_count, options) == 0)
   }
 }
 
@@ -495,19 +523,34 @@ spec fn estimated_count(baseline: Complex?, options: Options) -> Int {
   Int(options.baseline is :estimated and baseline is not none)
 }
 
-// Whether there's a check on just the samples that weren't fitted, if there are any.
+// Whether there's a check on just the samples after the fitted ones, if there are any.
 spec fn checks_the_rest(analysis: Analysis, sample_count: Int, options: Options) -> Bool {
-  rest = sample_count - fitted_count(sample_count, options)
+  rest = sample_count - fitted_end(sample_count, options)
   if analysis.check is some(check) { check.held_back == rest and rest > 0 } else { rest == 0 }
 }
 
+// Samples are skipped only on request, and never so many that none is left to fit.
+spec fn has_valid_start(analysis: Analysis, sample_count: Int, options: Options) -> Bool {
+  analysis.start == 0
+    or (options.start_at_strike and analysis.start < fitted_end(sample_count, options))
+}
+
+// The options for a record that was cut by hand, which hold back as many samples as the analysis
+// did.
+spec fn by_hand(analysis: Analysis, options: Options) -> Options {
+  Options { ..options, start_at_strike: false, held_back: analysis.check?.held_back else 0 }
+}
+
 spec fn differ_only_when_held_back<T: Exact>(a: [T], b: [T], options: Options) -> Bool {
-  fitted = fitted_count(a.size, options)
+  fitted = fitted_end(a.size, options)
   a.size == b.size and fitted >= 0 and identical(a[..fitted], b[..fitted])
 }
 
 spec fn have_same_model(a: Analysis, b: Analysis) -> Bool {
-  identical(a.baseline, b.baseline) and identical(a.tones, b.tones) and a.has_more == b.has_more
+  a.start == b.start
+    and identical(a.baseline, b.baseline)
+    and identical(a.tones, b.tones)
+    and a.has_more == b.has_more
 }
 
 spec fn has_no_repeats(tones: [Tone]) -> Bool {
