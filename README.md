@@ -34,7 +34,7 @@ demo/main.stet is a longer example, with noise and a growing tone.
 
 ## What you get
 
-With `t` counted from the first sample, in the interval's unit, each tone is
+With `t` counted from the sample at `start`, in the interval's unit, each tone is
 
     amplitude * exp(-decay_rate * t) * cos(2 * pi * frequency * t + phase)
 
@@ -49,6 +49,7 @@ of `cos(x)`, and their frequencies may be negative.
 | `fit_error` | What the baseline and the tones leave unexplained in the fitted samples, as a root mean square. |
 | `check` | The same `error` for the samples that were held back, beside the size of the `signal` there, measured from the baseline or else from 0. It's none if none were. |
 | `has_more` | `max_poles` cut the list short. |
+| `start` | The index of the sample that time is counted from. It's 0 unless you ask to start at the strike. |
 | `value_at(t)`, `complex_value_at(t)` | The sum of the baseline and the tones at any time. A `Tone` has these too. |
 
 Trust the tones if `fit_error` is about your noise level and `check.error` is near it. An empty list
@@ -62,6 +63,7 @@ A third argument sets options, as in `tones.Options { noise: 0.05, held_back: 20
 | `noise` | Estimated | The noise's standard deviation. Give 0 for exact data. For complex samples it covers both parts, so it's 1.41 times that of each. |
 | `max_poles` | 64 | The most poles to report. A real oscillation takes two, and any other tone one. |
 | `baseline` | `:absent` | Or `:estimated`, `:given(level)` or `:given_complex(level)`. See below. |
+| `start_at_strike` | `false` | Skips the samples before the strike. See below. |
 
 A call fails with a `tones.Problem` if a sample isn't finite, the interval or an option makes no
 sense, a tone's numbers or an estimated baseline don't fit in a float, or the solver doesn't converge.
@@ -107,6 +109,25 @@ real, is refused as `bad_baseline`.
 baseline and a tone may be huge and cancel, and the tone may be flagged as growing, so use only
 `value_at`. If `max_poles` drops such a tone, the baseline stays huge, and so are the errors.
 
+## Starting at the strike
+
+A recorder keeps some quiet samples from before its trigger, and those can turn a few tones into
+dozens. `tones.Options { start_at_strike: true }` skips them, in real or complex samples.
+
+The strike is the sample that's farthest from the resting level, and the earliest if several tie.
+That level is the given baseline, the samples' mean if the baseline is estimated, or else 0. The
+held-back samples have no say in the strike or the mean, so a strike among them is missed, and shows
+in `check.error`.
+
+`start` is the strike's index in the samples that you passed. You get what you'd get by cutting the
+record there and holding back as many samples. So amplitudes, phases and `value_at` count time from
+the strike, and the skipped samples count in neither error. By default a tenth of all that you passed
+is still held back, and a skipped sample that isn't finite is still refused, with its index as you
+passed it.
+
+**The option suits a signal that's struck once and fades.** A larger glitch, a harder second strike
+or a step to a new level can mislead it.
+
 ## Getting good answers
 
 - Each pole needs two fitted samples. Estimating the noise needs one more, and so does estimating a
@@ -115,8 +136,8 @@ baseline and a tone may be huge and cancel, and the tone may be flagged as growi
   you set `noise` above it.
 - Noise that has been through a recorder's anti-alias filter isn't white, so it needs `noise` too.
   With the top fifth of the noise's band filtered out, one tone in 128 samples came back as 27.
-- Start the record at the strike, and end it soon after the ringing has sunk into the noise. A long
-  tail of noise can hide a short tone.
+- Start the record at the strike, or set `start_at_strike` if the signal is struck once and fades.
+  End it soon after the ringing has sunk into the noise. A long tail of noise can hide a short tone.
 - In noise, a steady tone's decay rate lands a little to either side of 0, so look at its size as
   well as at `is_growing`.
 - `max_poles` drops the weakest tones, and leaves the rest as they were, unless they cancel as a
@@ -189,7 +210,11 @@ Of both `analyze` and `analyze_complex`, for every input:
   exactly when a sample was fitted. Equal samples give their value as that baseline, and no tones.
 - A tone is flagged as growing exactly when its decay rate is negative.
 - If two records differ only in their held-back samples, and both are analyzed, they get the same
-  baseline, tones and `has_more`. `check.held_back` is the number of samples that weren't fitted.
+  start, baseline, tones and `has_more`. `check.held_back` is the number that you asked for, or else
+  a tenth of all that you passed, rounded up.
+- `start` is 0 unless `start_at_strike` is set, and never skips all of the samples that could be
+  fitted. If a record is analyzed, then cutting it at `start`, with the option off and as many samples
+  held back, gives exactly the same baseline, tones, `has_more` and errors.
 - Real samples never give a negative frequency, or a baseline with an imaginary part.
 
 Of the steps inside:
@@ -233,3 +258,7 @@ in records of 20 to 400 samples and 0.05 to 40 time constants, the level and the
 hides the curve's bend, both give a wild level now and then, and this one's can be wilder. Of drawn
 exact or rounded records that settle on a given or estimated baseline, with one or two tones and 60
 to 1,000 samples, at most 1 in 100 gets a false tone or loses one.
+
+That `start` is the strike is only tested, against exact arithmetic on short records with many ties.
+Of 100 noisy records of a beam, each with 200 quiet samples first, at least 97 give the strike and
+exactly its three modes.
