@@ -198,33 +198,34 @@ more. That also hides any faint tone that only the finer ranges show.
 
 ## What's proved
 
+The proofs cover an answer's form. That its tones are the ones in your signal, and that none is
+missing, is only tested.
+
 Of both `analyze` and `analyze_complex`, for every input:
 
 - No call panics, and every analysis ends. Running out of memory isn't covered.
-- Bad input is refused. Good input can fail only as `out_of_range` or `no_convergence`, but that
-  those are rare is only tested.
+- Bad input is refused. Which problem and index you're given is only tested.
+- Good input can fail only as `out_of_range` or `no_convergence`. That those are rare is only tested.
 - A signal of all zeros gives an empty list, whatever the baseline.
-- The tones and an estimated baseline together never have more unknowns than the fitted samples have
-  numbers. The tones never take more poles than `max_poles`.
-- There's no baseline by default, and a given one comes back exactly. An estimated one is reported
-  exactly when a sample was fitted. Equal samples give their value as that baseline, and no tones.
-- A tone is flagged as growing exactly when its decay rate is negative.
-- If two records differ only in their held-back samples, and both are analyzed, they get the same
-  start, baseline, tones and `has_more`. `check.held_back` is the number that you asked for, or else
-  a tenth of all that you passed, rounded up.
+- The tones and an estimated baseline never have more unknowns than the fitted samples can determine:
+  each pole takes two samples, and that baseline takes one.
+- The tones never take more poles than `max_poles`.
+- There's no baseline by default, and a given one comes back exactly. Real samples never get one with
+  an imaginary part.
+- If you ask for an estimated baseline, the answer has one unless no sample was fitted. If the samples
+  are all equal, it's their value, and there are no tones.
+- A tone is flagged as growing exactly when its reported decay rate is negative.
+- The held-back samples have no say in the start, the baseline, the tones or `has_more`. As many are
+  held back as you asked for, or else a tenth of all that you passed, rounded up.
 - `start` is 0 unless `start_at_strike` is set, and never skips all of the samples that could be
-  fitted. If a record is analyzed, then cutting it at `start`, with the option off and as many samples
-  held back, gives exactly the same baseline, tones, `has_more` and errors.
-- Real samples never give a negative frequency, or a baseline with an imaginary part.
+  fitted. That it's the strike is only tested.
+- Starting at the strike gives exactly the baseline, tones, `has_more` and errors that you'd get by
+  cutting the record at `start` yourself, and holding back as many samples.
 
-Of the steps inside:
-
-- For real samples, each pole that the solver finds goes into exactly one tone's group, alone or
-  with its mirror image. No two that are left alone are mirror images, and the fit uses each group at
-  most once. A pole counts as another's mirror image if it's nearer to the exact one than that other
-  is. The proof stops there: a solver that found one oscillation twice, at slightly different rates,
-  would meet it.
-- Rounded readings in which the first search finds louder noise aren't searched again.
+A real oscillation should come back as one tone, and never as two mirror images. Part of that is
+proved: real samples never give a negative frequency, and each pole that the solver finds goes into
+at most one tone, alone or with its mirror image. That an oscillation isn't listed again at slightly
+different rates is only tested, and it can happen in rounded readings.
 
 ## What's checked on every call
 
@@ -235,7 +236,7 @@ that no answer gets past these checks.
 ## What's only tested
 
 All the numerical work: that the solver converges, that the tones are the signal's own, that a
-group's poles give the right frequency and decay rate, and that the count, the order, `has_more` and
+tone's poles give the right frequency and decay rate, and that the count, the order, `has_more` and
 the errors are right. So are the effect of `noise`, which tones `max_poles` keeps, and `value_at`.
 The tests use signals made from the formula above, and compare the fast linear algebra with plain
 versions. White noise alone gives a tone in about 1 record of 1,000. Of lone tones that are found
