@@ -223,9 +223,9 @@ Of both `analyze` and `analyze_complex`, for every input:
   cutting the record at `start` yourself, and holding back as many samples.
 
 A real oscillation should come back as one tone, and never as two mirror images. Part of that is
-proved: real samples never give a negative frequency, and each pole that the solver finds goes into
-at most one tone, alone or with its mirror image. That an oscillation isn't listed again at slightly
-different rates is only tested, and it can happen in rounded readings.
+proved: real samples never give a negative frequency, and the step that pairs mirror images neither
+loses a pole nor uses one twice. That an oscillation isn't listed again at slightly different rates
+is only tested, and rounded readings do sometimes give such a repeat.
 
 ## What's checked on every call
 
