@@ -7,6 +7,19 @@ import tones { Complex, Options, Tone }
 // Time is counted in samples.
 pub data Wave { frequency: F64 = 0.0, decay_rate: F64 = 0.0, amplitude: F64, phase: F64 = 0.0 }
 
+// Returns a wave that grows as this one fades, and reaches its amplitude where the fitted samples
+// end.
+pub fn Wave.reversed(self, size: Size) -> Wave {
+  amplitude = @amplitude * (-0.9 * @decay_rate * F64(size)).exp()
+  Wave { ..self, decay_rate: -@decay_rate, amplitude }
+}
+
+pub fn written_to(number: F64, digits: Int) -> F64 {
+  if number == 0.0 { return 0.0 }
+  step = F64(10).pow(number.abs().log10().floor() + 1.0 - F64(digits))
+  (number / step).round() * step
+}
+
 // Each power of ten is as likely as any other.
 pub fn spread(edit rng: Rng, low: F64, high: F64) -> F64 { low * (high / low).pow(rng.float()) }
 
@@ -55,6 +68,14 @@ pub fn has_close(found: [Tone], wave: Wave, tolerance: F64 = 0.02) -> Bool {
 
 pub fn are_close(found: [Tone], waves: [Wave]) -> Bool {
   found.size == waves.size and waves.all(wave => has_close(found, wave))
+}
+
+// Whether a tone is within the width of the wave's peak in a spectrum.
+pub fn has_match(found: [Tone], wave: Wave, size: Size) -> Bool {
+  found.any(tone => {
+    distance = (tau * (tone.frequency - wave.frequency)).hypot(tone.decay_rate - wave.decay_rate)
+    distance <= max(wave.decay_rate.abs(), 3.0 / F64(size))
+  })
 }
 
 // Tries `count` records, and returns whether at least `wanted` of them came out right.
