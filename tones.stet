@@ -16,6 +16,7 @@ import ./pencil/modes { Component, Mode }
 import ./pencil/offset { Offset }
 import ./pencil/poles { Found }
 import ./pencil/rounding
+import ./pencil/runs { without_strays }
 import ./pencil/strike
 
 pub type Complex = complex.Complex
@@ -432,11 +433,15 @@ fn find_poles<T: Scalar>(
   }
 
   if options.noise is some(deviation) {
-    poles.find(scaled, :known(deviation.ldexp(-exponent)), options.max_poles, offset)
-  } else if digits.steps(samples) is some(steps) {
-    leveling.find(scaled, steps.map(step => step.ldexp(-exponent)), options.max_poles, offset)
+    return poles.find(scaled, :known(deviation.ldexp(-exponent)), options.max_poles, offset)
+  }
+
+  // Every sign of rounding is read from these, so that a stray count can mislead none of them.
+  readings = without_strays(scaled)
+  if digits.steps(without_strays(samples)) is some(steps) {
+    leveling.find(readings, steps.map(step => step.ldexp(-exponent)), options.max_poles, offset)
   } else {
-    poles.find(scaled, :unknown(rounding.clues(scaled, offset)), options.max_poles, offset)
+    poles.find(readings, :unknown(rounding.clues(readings, offset)), options.max_poles, offset)
   }
 }
 

@@ -6,6 +6,7 @@ import ../numeric/scale { midrange }
 import ./digits
 import ./noise { Clues }
 import ./offset { Offset }
+import ./runs { is_quiet, is_settled, resting_reading, shortest_rest }
 
 // This many readings in a row seldom come again by chance.
 const pattern_size = 16
@@ -46,31 +47,33 @@ data Stairs {
   // The least change from one reading to the next.
   step: F64,
 
-  // The runs' sizes. The longest is left out, since that's where the signal rests.
+  // The runs' sizes. The longest is left out, since that's where the signal rests. Any other rest
+  // counts as a short one, which stands for the error of the stray that cut it off.
   runs: List<Size>,
 }
 
 // It's none if the samples show no rounding.
 fn Stairs.of<T: Scalar>(samples: [T]) -> Stairs? {
-  var runs = List<Size>(), run_start = 0, step = F64.infinity(), span = 0.0
+  var step = F64.infinity(), span = 0.0
   for n in 1..samples.size {
     change = distance(samples[n], samples[n - 1])
     if change == 0.0 { continue }
-    runs.push(n - run_start)
-    run_start = n
     step = min(step, change)
     span = max(span, distance(samples[n], samples[0]))
   }
 
-  runs.push(samples.size - run_start)
-  runs.sort()
-  longest = runs.remove(runs.size - 1)
+  var all = runs.of(samples)
+  resting = resting_reading(all)
+  longest = all.swap_remove(try all.find_max_by(run => run.size)).size
 
   // An exact signal, such as a square wave, can have runs too. But it has few levels, and moves on.
   is_staircase = longest >= 3 and span >= 8.0 * step
   has_settled = is_settled(longest, samples.size)
-  if runs.is_empty() or not (is_staircase or has_settled) { return none }
-  Stairs { step, runs }
+  if all.is_empty() or not (is_staircase or has_settled) { return none }
+  Stairs {
+    step,
+    runs: all.map(run => if run.rests_at(resting) { shortest_rest } else { run.size }),
+  }
 }
 
 // The errors in stairs are far from white noise: they're alike within a run, and stop when the
@@ -88,8 +91,6 @@ fn noise_level<T: Scalar>(samples: [T]) -> F64 {
   for run in stairs.runs { weight += F64(run).powi(2) }
   stairs.step * (variance_in_steps * weight / F64(samples.size)).sqrt()
 }
-
-fn is_settled(run: Size, sample_count: Size) -> Bool { run >= max(5, sample_count / 4) }
 
 fn distance<T: Scalar>(a: T, b: T) -> F64 { (a - b).to_complex().abs() }
 
@@ -114,7 +115,7 @@ fn part_resting_error(readings: [F64], steps: [F64], level: F64) -> F64 {
 
   rests_there = readings
     .split_where(reading => reading != readings[nearest])
-    .any(run => run.size >= pattern_size or is_settled(run.size, readings.size))
+    .any(run => is_quiet(run.size, readings.size))
   if rests_there and error <= half_step * step { error } else { 0.0 }
 }
 
@@ -148,13 +149,14 @@ fn part_deviations(readings: [F64], steps: [F64]) -> List<F64> {
   // This many repeats hide a steady tone of one step, which is more than rounding can make.
   most_repeats = max(1.0, F64(readings.size) / 8.0)
 
-  runs = readings.chunks_by(reading => reading)
-  longest = runs.find_max_by(run => run.size)
+  all = runs.of(readings)
+  resting = resting_reading(all)
+  rest_size = all.filter(run => run.rests_at(resting)).sum(run => run.size)
   var repeats = List<F64>()
-  for k, run in runs {
-    invariant repeats.size == runs[..k].sum(one => one.size)
+  for k, run in all {
+    invariant repeats.size == all[..k].sum(one => one.size)
 
-    has_settled = longest == k and is_settled(run.size, readings.size)
+    has_settled = run.rests_at(resting) and is_settled(rest_size, readings.size)
     count = if has_settled { 0.0 } else { min(F64(max(run.size, cycles)), most_repeats) }
     repeats.grow_by(run.size, count)
   }
