@@ -1,8 +1,9 @@
 // Long records of counts, with `noise` set to a step, as the README advises.
 
 import math { tau }
+import random { Rng }
 import tones { Options }
-import ./records { Wave, are_close, has_close, passes, readings, tones_in }
+import ./records { Wave, are_close, has_close, has_match, passes, readings, spread, tones_in }
 
 const one_step = Options { noise: 1.0 }
 
@@ -27,9 +28,38 @@ fn finds_faint_tone(strong: Wave, noise: F64) -> Bool {
   })
 }
 
+type Kind = fading | lasting | cooling
+
+// Amplitudes are in steps.
+fn Kind.draw(self, edit rng: Rng, size: Size) -> List<Wave> {
+  lifetimes = if self == :lasting { 3.0 * rng.float() } else { spread(edit rng, 6.0, 20.0) }
+  List.filled_by(rng.between(1, 2), k => Wave {
+    frequency: if self == :cooling and k == 0 {
+      0.0
+    } else {
+      0.24 * (F64(k) + 0.3 + 0.5 * rng.float())
+    },
+    decay_rate: lifetimes / F64(size),
+    amplitude: spread(edit rng, 10.0, 900.0),
+    phase: rng.float(),
+  })
+}
+
+// The converter may have a little noise of its own, though too little to make its rounding white.
+fn gives_drawn_waves(edit rng: Rng, kind: Kind) -> Bool {
+  size = rng.between(10_000, 70_000)
+  waves = kind.draw(edit rng, size)
+  step = if rng.chance(0.5) { 1.0 } else { spread(edit rng, 1e-6, 1.0) }
+  noise = if rng.chance(0.5) { 0.0 } else { 0.3 * rng.float() }
+  counts = readings(edit rng, waves, size, noise, x => x.round() * step)
+
+  found = tones_in(counts, Options { noise: step }, rng.chance(0.7))
+  found.size == waves.size and waves.all(wave => has_match(found, wave, size))
+}
+
 fn main() {
   small = Wave { frequency: 2.0 / tau, decay_rate: 0.0003, amplitude: 3.0 }
-  results = [
+  var results: List<Bool> = [
     gives_its_waves([ringing(50_000)], 50_000),
     gives_its_waves([ringing(100_000)], 100_000),
     gives_its_waves([ringing(50_000), small], 50_000),
@@ -38,6 +68,10 @@ fn main() {
     // This ringing is still loud when the record ends, so it carries the faint tone across steps.
     finds_faint_tone(ringing(500_000), 0.01),
   ]
+
+  for kind in Kind.all {
+    results.push(passes(kind.name, 20, 20, rng => gives_drawn_waves(edit rng, kind)))
+  }
 
   if results.has(false) { panic("with the noise given, counts gave the wrong tones") }
 }
