@@ -33,10 +33,16 @@ pub type Hankel<T: Scalar> {
   claim 0 < @columns - @offset_basis.size <= @rows and @rows + @columns - 1 <= @spectrum.size
   claim @spectrum.size == @fourier.size()
 
+pub fn row_count(sample_count: Size, offset: Offset) -> Int {
+  (sample_count - offset.unknown_count()) / 2 + 1
+}
+
 pub fn Hankel.new(samples: [T], offset: Offset = :absent) -> Hankel<T> {
   require samples.size > offset.unknown_count()
 
   claim result.value_count() == (samples.size - offset.unknown_count() + 1) / 2
+  claim result.rows == row_count(samples.size, offset)
+    and result.rows + result.columns == samples.size + 1
 
   // Most of an unknown offset goes here too, or a large one would swamp the sums with its rounding.
   centered = offset.removed_from(samples)
@@ -141,7 +147,14 @@ fn Hankel.multiply_by_adjoint(self, edit block: [List<T>]) {
 
   claim has_rows(block, @columns)
 
-  for edit vector in block {
-    vector = @without_offset(@convolve(vector.map(x => x.conj())).map(x => x.conj()))
-  }
+  for edit vector in block { vector = @along(vector) }
+}
+
+// Returns how much of each column lies along the vector.
+pub fn Hankel.along(self, vector: [T]) -> List<T> {
+  require vector.size == @rows
+
+  claim result.size == @columns
+
+  @without_offset(@convolve(vector.map(x => x.conj())).map(x => x.conj()))
 }

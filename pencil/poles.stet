@@ -6,10 +6,12 @@ import ../numeric/complex { Complex, Scalar }
 import ../numeric/eigen
 import ../numeric/linear { LeastSquares, Singular }
 import ../numeric/scale { midrange }
-import ./hankel { Hankel }
+import ./grid
+import ./hankel { Hankel, row_count }
 import ./modes { Mode }
 import ./noise { Noise, Strengths }
 import ./offset { Offset }
+import ./rounding
 
 pub const default_limit = 64
 
@@ -28,6 +30,10 @@ const mirror_gain = 10.0
 
 // In steps. Rounding moves a reading by up to half of one, and the fit is a little off too.
 const within_rounding = 0.75
+
+// In steps. Rounding's deviation is 0.29, so a given noise under this says that there's no such
+// step.
+const least_rounding = 0.25
 
 // Each count that's tried against the readings takes a fit of the whole record.
 const max_tries = 12
@@ -99,12 +105,9 @@ fn solve<T: Scalar>(
 
   usable = strongest.first_items(strengths.sample_count / 2)
   count = strengths.count_poles(noise)
-  var kept = count
-  if noise is :unknown(clues) and clues.stair_steps is some(steps) {
-    kept = fewest_needed(usable[..count], samples, offset, steps)
-    if kept == count {
-      kept = with_short_tone(usable, count, samples, offset, steps)
-    }
+  var kept = fewest_needed(usable[..count], samples, offset, noise)
+  if kept == count and noise is :unknown(clues) and clues.stair_steps is some(steps) {
+    kept = with_short_tone(usable, count, samples, offset, steps)
   }
 
   if T.is_real()
@@ -123,25 +126,40 @@ fn solve<T: Scalar>(
 }
 
 // Where ringing is about a step high, its rounding error rings with it, and in a long record stands
-// above any white noise. So this returns the fewest poles that match every reading to within its
-// rounding, or all of them if no fewer do.
+// above any white noise. So this returns the fewest poles that match every reading of the stairs to
+// within its rounding, or whose own rounding makes the next value. It's all of them if no fewer do.
 fn fewest_needed<T: Scalar>(
   signal: [Singular<T>],
   samples: [T],
   offset: Offset,
-  steps: [F64],
+  noise: Noise,
 ) -> Size {
-  require steps.size == samples.size
-  proved require are_alike(signal)
+  require samples.size > offset.unknown_count()
+  proved require noise.suits(samples.size)
+  proved require every one in signal { one.vector.size == row_count(samples.size, offset) }
 
   claim if succeeds { result <= signal.size }
 
+  steps = steps_of(samples, noise) else return signal.size
   first = max(1, count_beyond_rounding(signal, steps))
   for count in first..min(signal.size, first + max_tries) {
-    if worst_miss(signal[..count], samples, offset, steps) <= within_rounding { return count }
+    misses = misses_of(signal[..count], samples, offset)
+    is_match = worst_miss(misses, offset, steps) <= within_rounding and rounding.has_stairs(samples)
+    if is_match or grid.explains(signal[count].vector, misses, samples, offset) { return count }
   }
 
   signal.size
+}
+
+// Returns the step that each sample was read to, if there's one that the noise allows.
+fn steps_of<T: Scalar>(samples: [T], noise: Noise) -> List<F64>? {
+  match noise {
+    :unknown(clues) => clues.stair_steps
+    :known(deviation) => {
+      step = try grid.step_of(samples)
+      if deviation >= least_rounding * step { List.filled(samples.size, step) } else { none }
+    }
+  }
 }
 
 // Long runs raise the noise's level for the whole record, which can hide a short tone elsewhere in
@@ -160,10 +178,12 @@ fn with_short_tone<T: Scalar>(
   claim if succeeds { count <= result <= usable.size }
 
   coarsest = List.filled(steps.size, scale.largest_part(steps))
-  if worst_miss(usable[..count], samples, offset, coarsest) <= 2.0 { return count }
+  if worst_miss(misses_of(usable[..count], samples, offset), offset, coarsest) <= 2.0 {
+    return count
+  }
 
   for more in count + 1..=min(count + 2, usable.size) {
-    if worst_miss(usable[..more], samples, offset, steps) <= 1.0 { return more }
+    if worst_miss(misses_of(usable[..more], samples, offset), offset, steps) <= 1.0 { return more }
   }
 
   count
@@ -175,12 +195,18 @@ fn count_beyond_rounding<T: Scalar>(signal: [Singular<T>], steps: [F64]) -> Size
   signal.count(one => one.value > ceiling)
 }
 
-// Returns the most steps by which the poles miss a reading.
-fn worst_miss<T: Scalar>(signal: [Singular<T>], samples: [T], offset: Offset, steps: [F64]) -> F64 {
-  require steps.size == samples.size
+fn misses_of<T: Scalar>(signal: [Singular<T>], samples: [T], offset: Offset) -> List<T> {
   proved require are_alike(signal)
 
-  misses = modes.unexplained(modes_of(signal, offset, samples.size), samples, offset)
+  claim if succeeds { result.size == samples.size }
+
+  modes.unexplained(modes_of(signal, offset, samples.size), samples, offset)
+}
+
+// Returns the most steps by which a reading is missed.
+fn worst_miss<T: Scalar>(misses: [T], offset: Offset, steps: [F64]) -> F64 {
+  require steps.size == misses.size
+
   worst = most_steps_from(T(0.0), misses, steps)
 
   // A long rest pulls the fitted level toward one reading, so another level may match them better.

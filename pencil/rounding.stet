@@ -4,6 +4,7 @@ import math
 import ../numeric/complex { Complex, Scalar }
 import ../numeric/scale { midrange }
 import ./digits
+import ./grid
 import ./noise { Clues }
 import ./offset { Offset }
 import ./runs { is_quiet, is_settled, resting_reading, shortest_rest }
@@ -54,13 +55,9 @@ data Stairs {
 
 // It's none if the samples show no rounding.
 fn Stairs.of<T: Scalar>(samples: [T]) -> Stairs? {
-  var step = F64.infinity(), span = 0.0
-  for n in 1..samples.size {
-    change = distance(samples[n], samples[n - 1])
-    if change == 0.0 { continue }
-    step = min(step, change)
-    span = max(span, distance(samples[n], samples[0]))
-  }
+  step = grid.least_change(samples)
+  var span = 0.0
+  for sample in samples { span = max(span, distance(sample, samples[0])) }
 
   var all = runs.of(samples)
   resting = resting_reading(all)
@@ -75,6 +72,8 @@ fn Stairs.of<T: Scalar>(samples: [T]) -> Stairs? {
     runs: all.map(run => if run.rests_at(resting) { shortest_rest } else { run.size }),
   }
 }
+
+pub fn has_stairs<T: Scalar>(samples: [T]) -> Bool { Stairs.of(samples) is not none }
 
 // The errors in stairs are far from white noise: they're alike within a run, and stop when the
 // signal settles. The weakest singular values would miss them, so they're estimated from the runs.

@@ -117,3 +117,10 @@ test "the quiet end of a converter's written counts shows a tone that's under th
   found = analyze(readings, 1.0).tones
   expect found.size == 2 and found[1].frequency.is_near(0.031, 0.001)
 }
+
+test "a clipped wave keeps its harmonics if its noise is given" {
+  wave = Wave { frequency: 50.0, amplitude: 10_000.0, phase: -pi / 2.0 }
+  counts = real_samples([wave], 200, 0.001).map(x => x.clamp(-9000.0, 9000.0).round())
+  found = analyze(counts, 0.001, tones.Options { noise: each(0.0, 1.0) }).tones
+  expect found.map(tone => tone.frequency.round()) == [50.0, 150.0, 250.0, 350.0, 450.0]
+}
