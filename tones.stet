@@ -8,7 +8,7 @@ must not panic
 
 import math { tau }
 import ./numeric/complex { Scalar }
-import ./numeric/scale { largest_part, normalize, root_mean_square }
+import ./numeric/scale { largest_part, mean, normalize, root_mean_square }
 import ./pencil/digits
 import ./pencil/leveling
 import ./pencil/limit
@@ -201,6 +201,9 @@ pub fn analyze(samples: [F64], interval: F64, options: Options = Options {}) -> 
   claim if succeeds { real_pole_count(result.tones, interval) <= options.max_poles }
   claim if succeeds { checks_the_rest(result, samples.size, options) }
   claim if succeeds { has_valid_start(result, samples.size, options) }
+  claim if succeeds {
+    result.has_more or not is_worse_than_no_tones(result, samples, interval, options)
+  }
 
   analyze_any(samples, interval, options)
 }
@@ -242,6 +245,9 @@ pub fn analyze_complex(samples: [Complex], interval: F64, options: Options = Opt
   claim if succeeds { result.tones.size <= options.max_poles }
   claim if succeeds { checks_the_rest(result, samples.size, options) }
   claim if succeeds { has_valid_start(result, samples.size, options) }
+  claim if succeeds {
+    result.has_more or not is_worse_than_no_tones(result, samples, interval, options)
+  }
 
   analyze_any(samples, interval, options)
 }
@@ -336,20 +342,17 @@ fn fit_and_check<T: Scalar>(
   require held_back <= samples.size
 
   fitted = samples.size - held_back
-  Model { baseline, tones, has_more } = find_model(samples[..fitted], interval, options)
-  errors = List.filled_by(
-    samples.size,
-    n => samples[n] - T.from_complex(sum_after(baseline, tones, F64(n), interval)),
-  )
+  model = find_model(samples[..fitted], interval, options)
+  Model { baseline, tones, has_more } = model
   check = Check {
     held_back,
-    error: root_mean_square(errors[fitted..]),
+    error: model.error(samples, interval, from: fitted),
     signal: root_mean_square(
       samples[fitted..].map(x => x - T.from_complex(baseline else Complex(0.0)))
     ),
   }
 
-  fit_error = root_mean_square(errors[..fitted])
+  fit_error = model.error(samples[..fitted], interval)
   Analysis { tones, baseline, has_more, fit_error, check: if held_back > 0 { check } else { none } }
 }
 
@@ -359,6 +362,25 @@ fn is_valid_level<T: Scalar>(level: Complex) -> Bool {
 
 // What the fitted samples decide.
 data Model { baseline: Complex?, tones: List<Tone> = [], has_more: Bool = false }
+
+// With no tones, an estimated baseline is the samples' mean.
+fn Model.empty<T: Scalar>(samples: [T], baseline: Baseline) -> Model {
+  if baseline is not :estimated or samples.is_empty() {
+    return Model { baseline: baseline.given_level() }
+  }
+
+  (scaled, exponent) = normalize(samples)
+  Model { baseline: T.from_complex(mean(scaled).ldexp(exponent)).to_complex() }
+}
+
+// The root mean square of what's left unexplained in the samples from this one on.
+fn Model.error<T: Scalar>(self, samples: [T], interval: F64, from: Size = 0) -> F64 {
+  require from <= samples.size
+
+  root_mean_square(List.filled_by(samples.size - from, k => {
+    samples[from + k] - T.from_complex(sum_after(@baseline, @tones, F64(from + k), interval))
+  }))
+}
 
 fn find_model<T: Scalar>(samples: [T], interval: F64, options: Options) -> Model fails Problem {
   claim succeeds or fails :out_of_range or fails :no_convergence
@@ -538,6 +560,18 @@ spec fn checks_the_rest(analysis: Analysis, sample_count: Int, options: Options)
 spec fn has_valid_start(analysis: Analysis, sample_count: Int, options: Options) -> Bool {
   analysis.start == 0
     or (options.start_at_strike and analysis.start < fitted_end(sample_count, options))
+}
+
+spec fn is_worse_than_no_tones<T: Scalar>(
+  analysis: Analysis,
+  samples: [T],
+  interval: F64,
+  options: Options,
+) -> Bool {
+  end = fitted_end(samples.size, options)
+  if not (analysis.start <= end <= samples.size) { return true }
+  fitted = samples[analysis.start..end]
+  analysis.fit_error > Model.empty(fitted, options.baseline).error(fitted, interval)
 }
 
 // The options for a record that was cut by hand, which hold back as many samples as the analysis

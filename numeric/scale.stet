@@ -1,5 +1,6 @@
 // Keeps very large and very small numbers from overflowing or underflowing when they're squared.
 
+import math
 import ./complex { Complex, Scalar }
 import ./linear
 
@@ -34,6 +35,13 @@ pub fn midrange<T: Scalar>(values: [T]) -> T {
   }
 
   T.from_complex(low / 2.0 + high / 2.0)
+}
+
+// The sums are exact, so that the rounding doesn't grow with the record's length.
+pub fn mean<T: Scalar>(values: [T]) -> Complex {
+  re = math.exact_sum(values.map(x => x.to_complex().re))
+  im = math.exact_sum(values.map(x => x.to_complex().im))
+  Complex { re, im } / F64(values.size)
 }
 
 // It's 0 for no values, and infinite if any of them isn't finite.

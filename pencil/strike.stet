@@ -1,7 +1,7 @@
 // Finds where a record was struck, so that the quiet samples before that can be skipped.
 
-import math
 import ../numeric/complex { Complex, Scalar }
+import ../numeric/scale { mean }
 import ./offset { Offset }
 
 // Returns the index of the first sample that's farthest from the resting level, or 0 if there are
@@ -26,11 +26,4 @@ fn resting_level<T: Scalar>(scaled: [T], offset: Offset) -> Complex {
     :known(level) => level
     :unknown(_) => mean(scaled)
   }
-}
-
-// The sums are exact, so that the rounding doesn't grow with the record's length.
-fn mean<T: Scalar>(values: [T]) -> Complex {
-  re = math.exact_sum(values.map(x => x.to_complex().re))
-  im = math.exact_sum(values.map(x => x.to_complex().im))
-  Complex { re, im } / F64(values.size)
 }

@@ -1,7 +1,9 @@
 // Records that aren't a few tones. Matching them can take more cancellation than a float can hold.
 
-import tones { Baseline, Options, analyze }
-import ./signals { Wave, are_near, real_samples }
+import math
+import random
+import tones { Baseline, Complex, Options, analyze, analyze_complex }
+import ./signals { Wave, are_near, complex_samples, real_samples }
 
 const decay = Wave { decay_rate: 0.1 }
 
@@ -32,4 +34,35 @@ test "huge tones that cancel are kept if they do fit" {
   samples = List.filled_by(100, n => (1.0 + slope * F64(n)) * (-decay_rate * F64(n)).exp())
   analysis = analyze(samples, 1.0)
   expect analysis.fit_error < 1e-6 and analysis.check is some(check) and check.error < 1e-6
+}
+
+test "no record with a break in it is fitted worse than by an empty list" (seed: u32) {
+  set_time_limit(120s)
+  var rng = random.new(seed)
+  wave = Wave { frequency: 0.2 * F64(rng.below(2)), decay_rate: 0.2 * rng.float() - 0.05 }
+  var samples = complex_samples([wave], rng.between(40, 90), 1.0)
+  at = rng.between(samples.size / 5, samples.size / 2)
+  match rng.below(3) {
+    0 => samples[..at].fill(Complex(0.0))
+    1 => samples[at..].fill(Complex(0.0))
+    else => samples[at].re += 1000.0 * rng.float()
+  }
+
+  is_real = rng.chance(0.7)
+  if is_real { samples = samples.map(z => Complex(z.re)) }
+  (baseline, level) = match rng.below(3) {
+    0 => (Baseline.absent, Complex(0.0))
+    1 => (Baseline.given(0.25), Complex(0.25))
+    else => (Baseline.estimated, math.sum_of(samples, z => z) / F64(samples.size))
+  }
+
+  options = Options { baseline, held_back: 0, noise: if rng.chance(0.3) { 0.0 } else { none } }
+  analysis = if is_real {
+    analyze(samples.map(z => z.re), 1.0, options)
+  } else {
+    analyze_complex(samples, 1.0, options)
+  }
+
+  with_none = (math.sum_of(samples, z => (z - level).abs().powi(2)) / F64(samples.size)).sqrt()
+  expect analysis.fit_error <= with_none * (1.0 + 1e-12)
 }
