@@ -12,7 +12,7 @@ import ./numeric/scale { largest_part, mean, normalize, root_mean_square }
 import ./pencil/digits
 import ./pencil/leveling
 import ./pencil/limit
-import ./pencil/modes { Component, Mode }
+import ./pencil/modes { Component, Fit, Mode }
 import ./pencil/offset { Offset }
 import ./pencil/poles { Found }
 import ./pencil/rounding
@@ -364,13 +364,14 @@ fn is_valid_level<T: Scalar>(level: Complex) -> Bool {
 data Model { baseline: Complex?, tones: List<Tone> = [], has_more: Bool = false }
 
 // With no tones, an estimated baseline is the samples' mean.
-fn Model.empty<T: Scalar>(samples: [T], baseline: Baseline) -> Model {
+fn Model.empty<T: Scalar>(samples: [T], baseline: Baseline) -> Model fails Problem {
   if baseline is not :estimated or samples.is_empty() {
     return Model { baseline: baseline.given_level() }
   }
 
+  if shared_value(samples) is some(value) { return Model { baseline: value } }
   (scaled, exponent) = normalize(samples)
-  Model { baseline: T.from_complex(mean(scaled).ldexp(exponent)).to_complex() }
+  Model { baseline: baseline_of<T>(mean(scaled), exponent) }
 }
 
 // The root mean square of what's left unexplained in the samples from this one on.
@@ -389,35 +390,62 @@ fn find_model<T: Scalar>(samples: [T], interval: F64, options: Options) -> Model
       <= min((samples.size - estimated_count(result.baseline, options)) / 2, options.max_poles)
   }
 
-  is_estimated = options.baseline is :estimated
-  if is_estimated and shared_value(samples) is some(value) { return Model { baseline: value } }
-
-  given = options.baseline.given_level()
-  if samples.all(x => x.to_complex().is_zero()) { return Model { baseline: given } }
+  empty = Model.empty(samples, options.baseline)
+  if options.baseline is :estimated and shared_value(samples) is not none { return empty }
+  if samples.all(x => x.to_complex().is_zero()) { return empty }
 
   // The solver squares the samples, which could overflow or underflow at their own scale.
   (scaled, exponent) = normalize_with(samples, options.baseline)
   offset = options.baseline.offset(exponent)
   found = find_poles(samples, scaled, exponent, offset, options) catch _ { fail :no_convergence }
   fit = modes.fit(modes.of_poles<T>(found.poles, samples.size), scaled, found.tilt, offset)
+  most_error = empty.error(samples, interval)
+  if Model.of(fit, samples, interval, options, most_error) is some(model) { return model }
+
+  // Matching a jump or a spike can take amplitudes that cancel by more than a float can hold. The
+  // other tones may still be right, if they explain something.
+  sound = limit.uncanceled(fit.components, offset.removed_from(scaled))
+  Model.of(Fit { ..fit, components: sound }, samples, interval, options, 0.99 * most_error)
+    else empty
+}
+
+// Puts a fit of the normalized samples in the user's units, and keeps it to `max_poles`. It's none
+// if the whole fit's error is over `most_error`.
+fn Model.of<T: Scalar>(
+  fit: Fit,
+  samples: [T],
+  interval: F64,
+  options: Options,
+  most_error: F64,
+) -> Model? fails Problem {
+  (scaled, exponent) = normalize_with(samples, options.baseline)
+  given = options.baseline.given_level()
 
   // The rounding of a given baseline looks like an error in it. A tone that's fitted to that can
   // overshoot it by up to a half.
-  var components = fit.components
+  var components = copy fit.components
   if given is some(level) and options.noise is none {
     height = 1.5 * rounding.resting_error(samples, level).ldexp(-exponent)
     components.retain(one => not one.is_drift_under(height, samples.size))
   }
 
-  prove components.size + components.count(one => one.mode.is_pair) <= found.poles.size
-
   // The level is fixed by now, so the tones that the limit drops can't pull it.
   kept = limit.cut(components, Offset.known(fit.level).removed_from(scaled), options.max_poles)
-  Model {
-    baseline: if is_estimated { baseline_of<T>(fit.level, exponent) } else { given },
+  model = Model {
+    baseline: if options.baseline is :estimated {
+      baseline_of<T>(fit.level, exponent)
+    } else {
+      given
+    },
     tones: tones_of(kept, interval, exponent),
     has_more: kept.size < components.size,
   }
+
+  // The dropped tones count in the error, or the limit could choose another fit and its baseline.
+  // But one that's too large for a float mustn't fail the call.
+  all_tones = tones_of(components, interval, exponent) catch _ { return model }
+  whole = if model.has_more { Model { ..model, tones: all_tones } } else { model }
+  if whole.error(samples, interval) > most_error { none } else { model }
 }
 
 // Divides the samples by a power of two that suits a given baseline too, and returns its exponent.
@@ -571,7 +599,9 @@ spec fn is_worse_than_no_tones<T: Scalar>(
   end = fitted_end(samples.size, options)
   if not (analysis.start <= end <= samples.size) { return true }
   fitted = samples[analysis.start..end]
-  analysis.fit_error > Model.empty(fitted, options.baseline).error(fitted, interval)
+  if Model.empty(fitted, options.baseline) returns empty {
+    analysis.fit_error > empty.error(fitted, interval)
+  }
 }
 
 // The options for a record that was cut by hand, which hold back as many samples as the analysis

@@ -22,8 +22,9 @@ pub fn cut<T: Scalar>(components: [Component], samples: [T], limit: Size) -> Lis
 
   if pole_count(components) <= limit { return components }
 
-  ceiling = canceled_above * linear.length(samples)
-  if components.all(one => one.strength <= ceiling) { return first_within(components, limit) }
+  if uncanceled(components, samples).size == components.size {
+    return first_within(components, limit)
+  }
 
   // Amplitudes that cancel, as a ramp's do, mean nothing apart. So a mode counts for no more than
   // it explains alone, and those that are kept are fitted again.
@@ -34,6 +35,12 @@ pub fn cut<T: Scalar>(components: [Component], samples: [T], limit: Size) -> Lis
   kept_modes = kept.map(one => one.mode)
   prove kept_modes.count(mode => mode.is_pair) == kept.count(one => one.mode.is_pair)
   modes.fit(kept_modes, samples, 0.0).components
+}
+
+// Returns the components that others aren't canceling.
+pub fn uncanceled<T: Scalar>(components: [Component], samples: [T]) -> List<Component> {
+  ceiling = canceled_above * linear.length(samples)
+  components.filter(one => one.strength <= ceiling)
 }
 
 fn strength_alone<T: Scalar>(component: Component, samples: [T]) -> F64 {

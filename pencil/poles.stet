@@ -96,8 +96,9 @@ fn solve<T: Scalar>(
   noise: Noise,
 ) -> Found {
   require strongest.size == strengths.values.size
-  require samples.size == strengths.sample_count + offset.unknown_count()
-  proved require are_alike(strongest), noise.suits(samples.size)
+  require samples.size == strengths.sample_count + offset.unknown_count(),
+    strengths.sample_count > 0
+  proved require are_columns_for(strongest, samples.size, offset), noise.suits(samples.size)
 
   claim if succeeds {
     2 * result.poles.size + offset.unknown_count() <= samples.size
@@ -135,8 +136,7 @@ fn fewest_needed<T: Scalar>(
   noise: Noise,
 ) -> Size {
   require samples.size > offset.unknown_count()
-  proved require noise.suits(samples.size)
-  proved require every one in signal { one.vector.size == row_count(samples.size, offset) }
+  proved require are_columns_for(signal, samples.size, offset), noise.suits(samples.size)
 
   claim if succeeds { result <= signal.size }
 
@@ -271,4 +271,13 @@ fn solve_pencil<T: Scalar>(signal: [Singular<T>]) -> List<Complex> {
 // Whether the vectors all have one size, which isn't 0.
 spec fn are_alike<T: Scalar>(signal: [Singular<T>]) -> Bool {
   every one in signal { 0 < one.vector.size == signal[0].vector.size }
+}
+
+// Whether the vectors are as long as the columns of a record's matrix.
+spec fn are_columns_for<T: Scalar>(
+  signal: [Singular<T>],
+  sample_count: Size,
+  offset: Offset,
+) -> Bool {
+  every one in signal { 0 < one.vector.size == row_count(sample_count, offset) }
 }

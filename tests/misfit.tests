@@ -21,7 +21,29 @@ test "a late start is fitted no worse than by an empty list" {
 test "a spike is fitted no worse than by an empty list" {
   var samples = real_samples([Wave { ..decay, amplitude: 0.001 }], 60, 1.0)
   samples[29] += 1.0
-  expect analyze(samples, 1.0).fit_error <= 0.13610
+  analysis = analyze(samples, 1.0)
+  expect analysis.fit_error <= 0.13610 and not analysis.tones.any(tone => tone.is_growing)
+}
+
+// A float's last digits decide which of these spikes can be fitted.
+test "the signal's own tone outlasts a spike that can't be fitted" {
+  wave = Wave { ..decay, frequency: 0.127 }
+  var samples = real_samples([wave], 120, 1.0)
+  samples[each(25..35)] += 1.0
+  analysis = analyze(samples, 1.0)
+  expect analysis.fit_error < 0.2
+  expect analysis.tones.any(
+    tone => tone.frequency.is_near(0.127, 0.001) and tone.decay_rate.is_near(0.1, 0.002)
+  )
+
+  // Where false tones do fit the spike, they can take a share in the amplitude.
+  if analysis.tones.size == 1 { expect are_near(analysis.tones, [wave], 0.02) }
+}
+
+test "a limit doesn't move the baseline of a record that can't be fitted" {
+  options = Options { baseline: :estimated }
+  cut = analyze(late_start(), 1.0, Options { ..options, max_poles: each(0, 3) })
+  expect cut.baseline == analyze(late_start(), 1.0, options).baseline
 }
 
 test "a late start is one tone from its strike" {
