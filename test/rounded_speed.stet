@@ -1,11 +1,24 @@
 // A long rounded record may take at most three times as long as the same record unrounded.
 
 import math { tau }
-import random
+import random { Rng }
 import tones { Complex }
-import ./records { Wave, are_close, readings, tones_in, written_to }
+import ./records { Wave, are_close, readings, spread, tones_in, written_to }
 
 data Record { waves: List<Wave>, size: Size, noise: F64 = 0.0 }
+
+// The waves fade to under a count, in noise that's anywhere from far under a count to a few.
+fn Record.draw(edit rng: Rng) -> Record {
+  size = 30_000
+  waves = List.filled_by(rng.between(1, 4), k => Wave {
+    frequency: 0.12 * (F64(k) + 0.3 + 0.5 * rng.float()),
+    decay_rate: spread(edit rng, 10.0, 40.0) / F64(size),
+    amplitude: spread(edit rng, 100.0, 900.0),
+    phase: tau * rng.float(),
+  })
+
+  Record { waves, size, noise: spread(edit rng, 0.0001, 3.0) }
+}
 
 fn Record.read(self, reading_of: fn(F64) -> F64) -> List<Complex> {
   var rng = random.new(1)
@@ -36,13 +49,20 @@ fn Record.is_fast(self, name: Str, reading_of: fn(F64) -> F64) -> Bool {
 fn main() {
   counts = Wave { frequency: 0.8 / tau, decay_rate: 0.00015, amplitude: 900.0 }
   volts = Wave { frequency: 0.8 / tau, decay_rate: 0.0001, amplitude: 5.0 }
-  results = [
+  var results: List<Bool> = [
     Record { waves: [counts], size: 100_000 }.is_fast("counts", x => x.round()),
     Record { waves: [volts], size: 100_000, noise: 0.001 }.is_fast(
       "readings",
       x => written_to(x, 3),
     ),
   ]
+
+  var rng = random.new(1)
+  for _ in 0..10 {
+    record = Record.draw(edit rng)
+    results.push(record.is_fast("counts", x => x.round()))
+    results.push(record.is_fast("readings", x => written_to(x, 3)))
+  }
 
   if results.has(false) { panic("a rounded record was slow") }
 }
