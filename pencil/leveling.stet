@@ -2,11 +2,12 @@
 //
 // The loud end of such a record has the coarsest rounding, and no pole is counted that doesn't
 // stand above it. That alone would lose a faint tone that the quiet end shows plainly. So the
-// record is searched again, tilted by an exponential that levels the two ends' rounding. Tilting
+// record is searched again, tilted by an exponential that levels the two ends' errors. Tilting
 // multiplies every pole by the same factor, and adds none.
 
 import ../numeric/complex { Complex, Scalar }
 import ../numeric/scale { normalize, tilted }
+import ./hiss
 import ./noise { Clues }
 import ./offset { Offset }
 import ./poles { Found }
@@ -50,12 +51,22 @@ pub fn find<T: Scalar>(
   }
 
   first = poles.find(samples, :unknown(clues), limit, offset)
-  tilt = leveling_tilt(sizes)
-  if tilt == 0.0 or first.is_noisy { return first }
+  steps_tilt = leveling_tilt(sizes)
+  if steps_tilt == 0.0 or first.is_noisy { return first }
+
+  // The tilt blows up any noise at the quiet end, so that counts as a step of the same deviation.
+  noise_level = if steps_tilt > 0.0 {
+    hiss.at_end(samples, deviations)
+  } else {
+    hiss.at_end(samples.reversed(), deviations.reversed())
+  }
+
+  tilt = leveling_tilt(sizes.map(size => max(size, F64(12).sqrt() * noise_level)))
+  if tilt == 0.0 { return first }
 
   (tilted_samples, tilted_offset) = offset.tilt_with(samples, tilt)
   (leveled, exponent) = normalize(tilted_samples)
-  errors = deviations.map(deviation => max(deviation, stair_level))
+  errors = deviations.map(deviation => max(deviation, max(stair_level, noise_level)))
   at_least = rounding.white_level(tilted(errors, tilt)).ldexp(-exponent)
   second = poles.find(leveled, :unknown(Clues { at_least, is_tilted: true }), limit, tilted_offset)
 

@@ -2,10 +2,10 @@ import random
 import ./digits
 
 // A discharge with a hum of some height, in noise, read to three digits.
-fn search(noise: F64, seed: Int, hum: F64 = 0.0005) -> Found {
+fn search(noise: F64, seed: Int, hum: F64 = 0.0005, rate: F64 = 0.03) -> Found {
   var rng = random.new(seed)
   readings = List.filled_by(200, n => {
-    volts = 5.0 * (-0.03 * F64(n)).exp() + hum * (1.3 * F64(n)).cos() + noise * rng.normal()
+    volts = 5.0 * (-rate * F64(n)).exp() + hum * (1.3 * F64(n)).cos() + noise * rng.normal()
     step = F64(10).pow(volts.abs().log10().floor() - 2.0)
     (volts / step).round() * step
   })
@@ -25,9 +25,15 @@ test "if both searches find the same poles, the one that shows them more clearly
   quiet = search(0.0, 0, hum: 0.0)
   expect quiet.poles.size == 1 and quiet.tilt > 0.0
 
-  // The noise is under the loud end's rounding, but the tilt would blow it up at the quiet end.
-  noisy = search(0.001, 0, hum: 0.0)
+  // The loud end's rounding is brief, and the tilt raises a longer stretch of noise to its level.
+  noisy = search(0.0001, 0, hum: 0.0, rate: 0.5)
   expect noisy.poles.size == 1 and noisy.tilt == 0.0 and not noisy.is_noisy
+}
+
+test "noise at the quiet end lessens the tilt" {
+  noisy = search(0.001, 0, hum: 0.0)
+  expect noisy.poles.size == 1 and not noisy.is_noisy
+  expect 0.0 < noisy.tilt < search(0.0, 0, hum: 0.0).tilt / 4.0
 }
 
 test "one fine step, where a wave crosses zero, doesn't tilt the record" {

@@ -1,0 +1,13 @@
+import math
+import random
+
+test "noise is measured under a few tones or many, unless it's the rounding" {
+  var rng = random.new(each(0..5))
+  turns = List.filled_by(each(0, 2, 12), k => 0.2 + 0.23 * F64(k))
+  samples = List.filled_by(
+    300,
+    n => math.sum_of(turns, turn => (turn * F64(n)).cos()) + 1e-6 * rng.normal(),
+  )
+  expect 3e-7 < at_end(samples, List.filled(300, 1e-8)) < 3e-6
+  expect at_end(samples, List.filled(300, 1e-6)) == 0.0
+}
