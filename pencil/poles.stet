@@ -80,25 +80,33 @@ pub fn find<T: Scalar>(samples: [T], noise: Noise, limit: Size, offset: Offset =
     values = strongest.map(one => one.value)
     strengths = Strengths { sample_count, values, energy: hankel.energy, largest_sample }
     count = strengths.count_poles(noise)
-    is_enough = count <= block - margin and not strengths.could_hide_poles(noise, depth)
-    if is_enough or block >= depth { return solve(samples, offset, strongest, strengths, noise) }
+    needed = fewest_needed(strongest[..count], samples, offset, noise)
+
+    // Once the values are down to the rounding's own, a deeper search would only find more of
+    // those.
+    is_enough =
+      needed <= block - margin and (needed < count or not strengths.could_hide_poles(noise, depth))
+    if is_enough or block >= depth {
+      return solve(samples, offset, strongest, strengths, noise, needed)
+    }
 
     block = min(depth, 3 * block)
   }
 }
 
-// Solves for the poles that stand above the noise, keeping real oscillations whole.
+// Solves for the `needed` strongest poles and any short tone, keeping real oscillations whole.
 fn solve<T: Scalar>(
   samples: [T],
   offset: Offset,
   strongest: [Singular<T>],
   strengths: Strengths,
   noise: Noise,
+  needed: Size,
 ) -> Found {
+  require needed <= min(strongest.size, strengths.sample_count / 2)
   require strongest.size == strengths.values.size
-  require samples.size == strengths.sample_count + offset.unknown_count(),
-    strengths.sample_count > 0
-  proved require are_columns_for(strongest, samples.size, offset), noise.suits(samples.size)
+  require samples.size == strengths.sample_count + offset.unknown_count()
+  proved require are_alike(strongest), noise.suits(samples.size)
 
   claim if succeeds {
     2 * result.poles.size + offset.unknown_count() <= samples.size
@@ -106,7 +114,7 @@ fn solve<T: Scalar>(
 
   usable = strongest.first_items(strengths.sample_count / 2)
   count = strengths.count_poles(noise)
-  var kept = fewest_needed(usable[..count], samples, offset, noise)
+  var kept = needed
   if kept == count and noise is :unknown(clues) and clues.stair_steps is some(steps) {
     kept = with_short_tone(usable, count, samples, offset, steps)
   }
@@ -189,10 +197,13 @@ fn with_short_tone<T: Scalar>(
   count
 }
 
-// Counts the singular values that are more than errors of a whole step in every sample could make.
+// Counts the first singular values that are more than errors of a whole step in every sample could
+// make. Only the errors under a value's vector add to it, so that's far less for a short tone.
 fn count_beyond_rounding<T: Scalar>(signal: [Singular<T>], steps: [F64]) -> Size {
-  ceiling = scale.largest_part(steps) * F64(steps.size) / 2.0
-  signal.count(one => one.value > ceiling)
+  step = scale.largest_part(steps)
+  signal.find_where(one => {
+    one.value <= step * math.sum_of(one.vector, x => x.to_complex().abs()).powi(2)
+  }) else signal.size
 }
 
 fn misses_of<T: Scalar>(signal: [Singular<T>], samples: [T], offset: Offset) -> List<T> {
