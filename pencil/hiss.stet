@@ -10,8 +10,11 @@ import ../numeric/scale { normalize, root_mean_square }
 // many poles as it has samples.
 const stretches = [24, 48, 96, 192]
 
-// Returns the noise's standard deviation, or 0 if the samples' own rounding accounts for it.
+// Returns the noise's standard deviation, or 0 if the samples' own rounding accounts for it, or
+// if they're too few to tell it from their tones.
 pub fn at_end<T: Scalar>(samples: [T], rounding_deviations: [F64]) -> F64 {
+  if samples.size < stretches[0] { return 0.0 }
+
   var least = F64.infinity()
   for size in stretches {
     errors = prediction_errors(samples.last_items(size))

@@ -11,3 +11,8 @@ test "noise is measured under a few tones or many, unless it's the rounding" {
   expect 3e-7 < at_end(samples, List.filled(300, 1e-8)) < 3e-6
   expect at_end(samples, List.filled(300, 1e-6)) == 0.0
 }
+
+test "a short record's tones aren't taken for noise" {
+  samples = List.filled_by(15, n => math.sum_of([0.4, 1.3, 2.5], turn => (turn * F64(n)).cos()))
+  expect at_end(samples, List.filled(15, 1e-8)) == 0.0
+}
