@@ -8,6 +8,7 @@ must not panic
 
 import math { tau }
 import ./numeric/complex { Scalar }
+import ./numeric/linear
 import ./numeric/scale { largest_part, mean, normalize, root_mean_square }
 import ./pencil/digits
 import ./pencil/leveling
@@ -384,10 +385,32 @@ fn Model.error<T: Scalar>(self, samples: [T], interval: F64, from: Size = 0) -> 
 }
 
 fn find_model<T: Scalar>(samples: [T], interval: F64, options: Options) -> Model fails Problem {
+  spec is_finite = samples.all(x => x.to_complex().is_finite())
+
   claim succeeds or fails :out_of_range or fails :no_convergence
   claim if succeeds and T.is_real() and interval > 0.0 {
     real_pole_count(result.tones, interval)
       <= min((samples.size - estimated_count(result.baseline, options)) / 2, options.max_poles)
+  }
+
+  claim if succeeds {
+    2 * result.tones.size + estimated_count(result.baseline, options) <= samples.size
+      and result.tones.size <= options.max_poles
+      and has_no_repeats(result.tones)
+  }
+
+  claim if succeeds and is_finite and samples.size > 0 {
+    is_baseline_for<T>(result.baseline, options)
+  }
+
+  claim if succeeds and T.is_real() and interval > 0.0 {
+    result.tones.all(tone => tone.frequency >= 0.0)
+  }
+
+  claim if succeeds
+      and not result.has_more
+      and Model.empty(samples, options.baseline) returns plain {
+    not (result.error(samples, interval) > plain.error(samples, interval))
   }
 
   empty = Model.empty(samples, options.baseline)
@@ -399,14 +422,16 @@ fn find_model<T: Scalar>(samples: [T], interval: F64, options: Options) -> Model
   offset = options.baseline.offset(exponent)
   found = find_poles(samples, scaled, exponent, offset, options) catch _ { fail :no_convergence }
   fit = modes.fit(modes.of_poles<T>(found.poles, samples.size), scaled, found.tilt, offset)
+  prove fit.components.size + fit.components.count(one => one.mode.is_pair) <= found.poles.size
   most_error = empty.error(samples, interval)
   if Model.of(fit, samples, interval, options, most_error) is some(model) { return model }
 
   // Matching a jump or a spike can take amplitudes that cancel by more than a float can hold. The
-  // other tones may still be right, if they explain something.
-  sound = limit.uncanceled(fit.components, offset.removed_from(scaled))
-  Model.of(Fit { ..fit, components: sound }, samples, interval, options, 0.99 * most_error)
-    else empty
+  // other tones may still be right, unless they're all too faint to tell from that error.
+  rest = offset.removed_from(scaled)
+  sound = limit.uncanceled(fit.components, rest)
+  if sound.all(one => one.strength < linear.length(rest) / 10.0) { return empty }
+  Model.of(Fit { ..fit, components: sound }, samples, interval, options, most_error) else empty
 }
 
 // Puts a fit of the normalized samples in the user's units, and keeps it to `max_poles`. It's none
@@ -418,6 +443,27 @@ fn Model.of<T: Scalar>(
   options: Options,
   most_error: F64,
 ) -> Model? fails Problem {
+  spec is_real = interval > 0.0 and fit.components.all(one => one.mode.is_real())
+
+  claim succeeds or fails :out_of_range
+  claim if succeeds and result is some(found) and not found.has_more {
+    not (found.error(samples, interval) > most_error)
+  }
+
+  claim if succeeds and result is some(found) {
+    found.tones.size <= min(fit.components.size, options.max_poles)
+      and has_no_repeats(found.tones)
+      and is_baseline_for<T>(found.baseline, options)
+  }
+
+  claim if succeeds and result is some(found) and is_real {
+    found.tones.all(tone => tone.frequency >= 0.0)
+      and real_pole_count(found.tones, interval) <= min(
+        fit.components.size + fit.components.count(one => one.mode.is_pair),
+        options.max_poles,
+      )
+  }
+
   (scaled, exponent) = normalize_with(samples, options.baseline)
   given = options.baseline.given_level()
 
@@ -428,6 +474,8 @@ fn Model.of<T: Scalar>(
     height = 1.5 * rounding.resting_error(samples, level).ldexp(-exponent)
     components.retain(one => not one.is_drift_under(height, samples.size))
   }
+
+  prove components.count(one => one.mode.is_pair) <= fit.components.count(one => one.mode.is_pair)
 
   // The level is fixed by now, so the tones that the limit drops can't pull it.
   kept = limit.cut(components, Offset.known(fit.level).removed_from(scaled), options.max_poles)
@@ -443,8 +491,11 @@ fn Model.of<T: Scalar>(
 
   // The dropped tones count in the error, or the limit could choose another fit and its baseline.
   // But one that's too large for a float mustn't fail the call.
-  all_tones = tones_of(components, interval, exponent) catch _ { return model }
-  whole = if model.has_more { Model { ..model, tones: all_tones } } else { model }
+  var whole = copy model
+  if model.has_more {
+    whole.tones = tones_of(components, interval, exponent) catch _ { return model }
+  }
+
   if whole.error(samples, interval) > most_error { none } else { model }
 }
 
@@ -571,6 +622,14 @@ spec fn has_chosen_baseline(analysis: Analysis, sample_count: Int, options: Opti
     :given_complex(level) => analysis.baseline is some(found) and identical(found, level)
     :estimated => (analysis.baseline is none) == (fitted_end(sample_count, options) == 0)
   }
+}
+
+spec fn is_baseline_for<T: Scalar>(baseline: Complex?, options: Options) -> Bool {
+  if options.baseline is not :estimated {
+    return identical(baseline, options.baseline.given_level())
+  }
+
+  baseline is some(level) and is_valid_level<T>(level)
 }
 
 // How many baselines were estimated.

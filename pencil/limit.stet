@@ -39,6 +39,9 @@ pub fn cut<T: Scalar>(components: [Component], samples: [T], limit: Size) -> Lis
 
 // Returns the components that others aren't canceling.
 pub fn uncanceled<T: Scalar>(components: [Component], samples: [T]) -> List<Component> {
+  claim pole_count(result) <= pole_count(components)
+  claim if components.all(one => one.mode.is_real()) { result.all(one => one.mode.is_real()) }
+
   ceiling = canceled_above * linear.length(samples)
   components.filter(one => one.strength <= ceiling)
 }

@@ -150,7 +150,13 @@ fn part_deviations(readings: [F64], steps: [F64]) -> List<F64> {
 
   all = runs.of(readings)
   resting = resting_reading(all)
-  rest_size = all.filter(run => run.rests_at(resting)).sum(run => run.size)
+  var rest_size = 0
+  for k, run in all {
+    invariant 0 <= rest_size <= all[..k].sum(one => one.size)
+
+    if run.rests_at(resting) { rest_size += run.size }
+  }
+
   var repeats = List<F64>()
   for k, run in all {
     invariant repeats.size == all[..k].sum(one => one.size)

@@ -22,10 +22,13 @@ fn Run.end(self) -> Int { @start + @size }
 
 pub fn of<T: Scalar>(samples: [T]) -> List<Run> {
   claim result.sum(run => run.size) == samples.size
-  claim every run in result { run.end() <= samples.size }
+  claim are_in_order(result, samples.size)
 
   var runs = List<Run>(), start = 0
   for n, sample in samples {
+    invariant start <= n and (n < samples.size or start == n)
+    invariant runs.sum(run => run.size) == start and are_in_order(runs, start)
+
     reading = sample.to_complex()
     if n + 1 < samples.size and samples[n + 1].to_complex() == reading { continue }
     runs.push(Run { reading, start, size: n + 1 - start })
@@ -86,8 +89,14 @@ data Gap { start: Size, end: Size, beside: Run }
 // Returns the gaps on each side of each quiet run that come back to its reading at their far end.
 // That end is two samples, since the farthest may be a stray itself.
 fn gaps_around<T: Scalar>(quiet: [Run], samples: [T]) -> List<Gap> {
+  proved require are_in_order(quiet, samples.size)
+
+  claim every gap in result { gap.start <= gap.end <= samples.size }
+
   var gaps = List<Gap>()
   for k, run in quiet {
+    invariant every gap in gaps { gap.start <= gap.end <= samples.size }
+
     start = quiet.get(k - 1)?.end() else 0
     if samples[start..].first_items(2).any(x => x.to_complex() == run.reading) {
       gaps.push(Gap { start, end: run.start, beside: run })
@@ -101,4 +110,12 @@ fn gaps_around<T: Scalar>(quiet: [Run], samples: [T]) -> List<Gap> {
   }
 
   gaps
+}
+
+// Whether the runs follow one another, and all lie in a record of this size.
+spec fn are_in_order(runs: [Run], sample_count: Int) -> Bool {
+  every k in 0..runs.size {
+    runs[k].start + runs[k].size <= sample_count
+      and every j in 0..k { runs[j].start + runs[j].size <= runs[k].start }
+  }
 }
