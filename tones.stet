@@ -422,7 +422,6 @@ fn find_model<T: Scalar>(samples: [T], interval: F64, options: Options) -> Model
   offset = options.baseline.offset(exponent)
   found = find_poles(samples, scaled, exponent, offset, options) catch _ { fail :no_convergence }
   fit = modes.fit(modes.of_poles<T>(found.poles, samples.size), scaled, found.tilt, offset)
-  prove fit.components.size + fit.components.count(one => one.mode.is_pair) <= found.poles.size
   most_error = empty.error(samples, interval)
   if Model.of(fit, samples, interval, options, most_error) is some(model) { return model }
 

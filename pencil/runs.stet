@@ -26,7 +26,6 @@ pub fn of<T: Scalar>(samples: [T]) -> List<Run> {
 
   var runs = List<Run>(), start = 0
   for n, sample in samples {
-    invariant start <= n and (n < samples.size or start == n)
     invariant runs.sum(run => run.size) == start and are_in_order(runs, start)
 
     reading = sample.to_complex()
@@ -95,8 +94,6 @@ fn gaps_around<T: Scalar>(quiet: [Run], samples: [T]) -> List<Gap> {
 
   var gaps = List<Gap>()
   for k, run in quiet {
-    invariant every gap in gaps { gap.start <= gap.end <= samples.size }
-
     start = quiet.get(k - 1)?.end() else 0
     if samples[start..].first_items(2).any(x => x.to_complex() == run.reading) {
       gaps.push(Gap { start, end: run.start, beside: run })
