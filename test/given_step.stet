@@ -57,12 +57,27 @@ fn gives_drawn_waves(edit rng: Rng, kind: Kind) -> Bool {
   found.size == waves.size and waves.all(wave => has_match(found, wave, size))
 }
 
+// Its few different readings are all many steps apart.
+fn gives_periodic_wave(edit rng: Rng) -> Bool {
+  wave = Wave {
+    frequency: 1.0 / F64(rng.between(5, 50)),
+    amplitude: spread(edit rng, 100.0, 10_000.0),
+    phase: tau * rng.float(),
+  }
+
+  step = if rng.chance(0.5) { 1.0 } else { spread(edit rng, 1e-6, 1.0) }
+  counts = readings(edit rng, [wave], 15_000, 0.0, x => x.round() * step)
+  found = tones_in(counts, Options { noise: step }, rng.chance(0.7))
+  found.size == 1 and has_match(found, wave, counts.size)
+}
+
 fn main() {
   small = Wave { frequency: 2.0 / tau, decay_rate: 0.0003, amplitude: 3.0 }
   var results: List<Bool> = [
     gives_its_waves([ringing(50_000)], 50_000),
     gives_its_waves([ringing(100_000)], 100_000),
     gives_its_waves([ringing(50_000), small], 50_000),
+    passes("periodic", 30, 30, rng => gives_periodic_wave(edit rng)),
     finds_faint_tone(ringing(50_000), 1.0),
 
     // This ringing is still loud when the record ends, so it carries the faint tone across steps.
