@@ -7,6 +7,7 @@ import ../numeric/complex { Complex, Scalar }
 import ../numeric/linear
 import ../numeric/scale { largest_part, root_mean_square }
 import ./hankel { Hankel }
+import ./noise { Noise }
 import ./offset { Offset }
 
 // In steps, as a root mean square. Any more takes enough noise to make the rounding white.
@@ -14,6 +15,10 @@ const most_scatter = 0.5
 
 // In steps. Noise that's so faint doesn't reach this far, so a tone must be missing.
 const farthest_miss = 2.5
+
+// In steps. Rounding's deviation is 0.29, so a given noise under this says that there's no such
+// step.
+const least_rounding = 0.25
 
 // It's infinite if the samples are all equal.
 pub fn least_change<T: Scalar>(samples: [T]) -> F64 {
@@ -26,25 +31,37 @@ pub fn least_change<T: Scalar>(samples: [T]) -> F64 {
   least
 }
 
-// Returns the least change, if the other small ones are whole multiples of it. Large ones needn't
-// be, since a step that's been written to a few digits is a little off.
-pub fn step_of<T: Scalar>(samples: [T]) -> F64? {
-  step = least_change(samples)
-  for n in 1..samples.size {
-    steps = (samples[n] - samples[n - 1]).to_complex() / step
-    if steps.abs() < 8.0 and past_whole(steps).abs() > 0.1 { return none }
-  }
+// Returns the step that the samples were read to, if they show one and the noise allows it.
+pub fn step_of<T: Scalar>(samples: [T], noise: Noise) -> F64? {
+  // A step that's been written to a few digits is a little off, so only small changes show it.
+  least = least_change(samples)
+  shown: F64? = if changes_are_whole(samples, least, under: 8.0) { least } else { none }
+  :known(deviation) = noise else return shown
+  if shown is not none and deviation >= least_rounding * least { return shown }
 
-  step
+  // A periodic wave may never move by just one step, but the README says to give that as the noise.
+  if deviation > 0.0 and changes_are_whole(samples, deviation, under: F64.infinity()) {
+    deviation
+  } else {
+    none
+  }
 }
 
-// Whether rounding the tones found so far would make most of what they miss along a singular
-// vector.
-pub fn explains<T: Scalar>(vector: [T], misses: [T], samples: [T], offset: Offset) -> Bool {
+// Whether each change of under this many steps is a whole number of them.
+fn changes_are_whole<T: Scalar>(samples: [T], step: F64, under: F64) -> Bool {
+  for n in 1..samples.size {
+    steps = (samples[n] - samples[n - 1]).to_complex() / step
+    if steps.abs() < under and past_whole(steps).abs() > 0.1 { return false }
+  }
+
+  true
+}
+
+// Whether rounding the tones found so far would make most of their misses along a singular vector.
+pub fn explains<T: Scalar>(vector: [T], misses: [T], step: F64, offset: Offset) -> Bool {
   require misses.size > offset.unknown_count()
   require vector.size == hankel.row_count(misses.size, offset)
 
-  step = step_of(samples) else return false
   in_steps = misses.map(miss => miss / step)
   scatter = root_mean_square(in_steps) / (if T.is_real() { 1.0 } else { F64(2).sqrt() })
   if scatter > most_scatter or largest_part(in_steps) > farthest_miss { return false }

@@ -31,10 +31,6 @@ const mirror_gain = 10.0
 // In steps. Rounding moves a reading by up to half of one, and the fit is a little off too.
 const within_rounding = 0.75
 
-// In steps. Rounding's deviation is 0.29, so a given noise under this says that there's no such
-// step.
-const least_rounding = 0.25
-
 // Each count that's tried against the readings takes a fit of the whole record.
 const max_tries = 12
 
@@ -135,8 +131,9 @@ fn solve<T: Scalar>(
 }
 
 // Where ringing is about a step high, its rounding error rings with it, and in a long record stands
-// above any white noise. So this returns the fewest poles that match every reading of the stairs to
-// within its rounding, or whose own rounding makes the next value. It's all of them if no fewer do.
+// above any white noise. So this returns the fewest poles that match repeating readings to
+// within their rounding, or whose own rounding makes the next value. It's all of them if no fewer
+// do.
 fn fewest_needed<T: Scalar>(
   signal: [Singular<T>],
   samples: [T],
@@ -148,26 +145,27 @@ fn fewest_needed<T: Scalar>(
 
   claim if succeeds { result <= signal.size }
 
-  steps = steps_of(samples, noise) else return signal.size
+  fixed_step = grid.step_of(samples, noise)
+  sample_steps = match noise {
+    :unknown(clues) => clues.stair_steps
+    :known(_) => fixed_step.map(step => List.filled(samples.size, step))
+  }
+
+  steps = sample_steps else return signal.size
   first = max(1, count_beyond_rounding(signal, steps))
   for count in first..min(signal.size, first + max_tries) {
     misses = misses_of(signal[..count], samples, offset)
-    is_match = worst_miss(misses, offset, steps) <= within_rounding and rounding.has_stairs(samples)
-    if is_match or grid.explains(signal[count].vector, misses, samples, offset) { return count }
+    if worst_miss(misses, offset, steps) <= within_rounding
+        and rounding.has_repeats(samples, steps[0]) {
+      return count
+    }
+
+    if fixed_step is some(step) and grid.explains(signal[count].vector, misses, step, offset) {
+      return count
+    }
   }
 
   signal.size
-}
-
-// Returns the step that each sample was read to, if there's one that the noise allows.
-fn steps_of<T: Scalar>(samples: [T], noise: Noise) -> List<F64>? {
-  match noise {
-    :unknown(clues) => clues.stair_steps
-    :known(deviation) => {
-      step = try grid.step_of(samples)
-      if deviation >= least_rounding * step { List.filled(samples.size, step) } else { none }
-    }
-  }
 }
 
 // Long runs raise the noise's level for the whole record, which can hide a short tone elsewhere in

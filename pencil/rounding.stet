@@ -73,7 +73,13 @@ fn Stairs.of<T: Scalar>(samples: [T]) -> Stairs? {
   }
 }
 
-pub fn has_stairs<T: Scalar>(samples: [T]) -> Bool { Stairs.of(samples) is not none }
+// Whether the readings repeat, in runs or in the cycles of a pattern.
+pub fn has_repeats<T: Scalar>(samples: [T], step: F64) -> Bool {
+  if Stairs.of(samples) is not none { return true }
+
+  parts = [samples.map(x => x.to_complex().re), samples.map(x => x.to_complex().im)]
+  parts.any(readings => occurrences(readings, readings.first_items(pattern_size), step) > 1)
+}
 
 // The errors in stairs are far from white noise: they're alike within a run, and stop when the
 // signal settles. The weakest singular values would miss them, so they're estimated from the runs.
