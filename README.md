@@ -52,8 +52,13 @@ of `cos(x)`, and their frequencies may be negative.
 | `start` | The index of the sample that time is counted from. It's 0 unless you ask to start at the strike. |
 | `value_at(t)`, `complex_value_at(t)` | The sum of the baseline and the tones at any time. A `Tone` has these too. |
 
-Trust the tones if `fit_error` is about your noise level and `check.error` is near it. An empty list
-with a large `fit_error` means that the samples are noise, are too few, or aren't a few tones.
+If the tones are right, `fit_error` is about your noise level and `check.error` is near it. But small
+errors don't prove them right: see "False and missing tones" below.
+
+Unless `has_more` is true, the tones never fit the fitted samples worse than an empty list would,
+which with an estimated baseline means their mean. If they would, those that cancel are left out, or
+all of them. An empty list with a large `fit_error` means that the samples are noise, are too few, or
+aren't a few tones.
 
 A third argument sets options, as in `tones.Options { noise: 0.05, held_back: 20 }`.
 
@@ -126,7 +131,12 @@ is still held back, and a skipped sample that isn't finite is still refused, wit
 passed it.
 
 **The option suits a signal that's struck once and fades.** A larger glitch, a harder second strike
-or a step to a new level can mislead it.
+or a step to a new level can mislead it. In those cases and these, cut the record yourself:
+
+- It loses a mode that fades before a late peak, as when close modes beat.
+- It skips most of a growing signal, and can take a stray count for a strike.
+- With an estimated baseline, it can start in the quiet samples if the record ends before settling.
+  Giving the baseline mends that too.
 
 ## Getting good answers
 
@@ -141,7 +151,9 @@ or a step to a new level can mislead it.
 - In noise, a steady tone's decay rate lands a little to either side of 0, so look at its size as
   well as at `is_growing`.
 - `max_poles` drops the weakest tones, and leaves the rest as they were, unless they cancel as a
-  ramp's do. But the search looks only 8 poles past it, or past 64 if that's more. Any beyond those
+  ramp's do. Close modes can cancel too, so it can change the amplitude of one whose partner it
+  drops. To avoid that, raise the limit and cut the list yourself.
+- The search looks only 8 poles past `max_poles`, or past 64 if that's more. Any beyond those
   distort the rest, badly so if they're of like strength, and a short record of them can pass for
   noise, with `has_more` false. If `has_more` is true at 64 or over, raise `max_poles`.
 - Raise `max_poles` only as far as you need. Once it's about a fifth of the sample count, a noisy
@@ -149,9 +161,26 @@ or a step to a new level can mislead it.
 - Critical damping or a ramp isn't a sum of distinct tones. It's matched by nearly equal ones with
   huge amplitudes that cancel, so use their rates and `value_at`, and not their amplitudes.
 
-With a few tones, 10,000 samples take about 0.05 s, and a million take 8 s and 160 MB. Using all 64
-poles takes about ten times as long. A million rounded readings take about 12 s and 190 MB. A
-baseline adds up to a third to the time.
+With a few tones, 10,000 samples take about 0.05 s, and a million take 8 s and 190 MB. Using all 64
+poles takes about ten times as long, even if they're false ones. A million rounded readings take 8 to
+15 s and up to 260 MB. A baseline adds up to a third to the time.
+
+## False and missing tones
+
+- A few false tones, some flagged as growing, can come from short rounded records that fade into
+  faint noise, and from ringing that settles between two steps. Set `noise` to the coarsest step, and
+  for the ringing, estimate the baseline too.
+- An exact signal that settles can get a minute false tone. Give `noise: 0`.
+- Each of these can give many false tones, while both errors stay small:
+
+  | Cause | Remedy |
+  |-|-|
+  | Readings of two digits | Set `noise` to the coarsest step. |
+  | Noise that's a share of the reading | Set `noise` to that of the largest reading. |
+  | Padding with zeros | Leave the padding off, or give `noise`. |
+  | One bad sample | Mend it, or set `noise` to about a tenth of its error. |
+
+- A clean clipped wave can lose its harmonics unless `noise` is given.
 
 ## Rounded readings
 
@@ -161,20 +190,36 @@ taken as rounded to that many, but to no finer a decimal place than any of them 
 fitted samples are looked at, and both parts of complex ones. Stray digits past the 14th, as in
 4.5200000000000005, are ignored.
 
-What that rounding could make isn't reported as a tone. A tone that stands clear of it is, even if
-only at the record's quiet end, where the steps are finer.
+What that rounding could make is left out, apart from the cases above. A tone that stands clear of it
+is reported, even if only at the record's quiet end, where the steps are finer. If there's noise,
+such a tone should be 13 times as high at that end. It can still be lost in a record of under 200
+samples, or one whose loud tones last past the middle.
 
 - Exact short decimals, such as whole numbers in the hundreds, look the same, and may lose a faint
   tone. `noise: 0` turns the rule off, as does any other `noise`.
 - Pass the readings as they were written. Multiplying by a calibration factor, subtracting a mean or
   storing them in single precision hides their digits. About 1 record in 100 of single precision then
   gets a false tone, some 10^-8 of the strongest, and a wave that repeats exactly gets its harmonics.
-- A converter's or a sensor's own step is seen only where three or more readings in a row are equal.
-  Readings that have no such run, and little noise, can give false tones, more so in a long record.
-  Set `noise` to a step or more for those.
-- Any `noise` that you give for fixed-step readings should be a step or more, even where they have
-  runs. With 0.29, the true deviation of rounding to whole numbers, 95 of 200 long ringing records got
-  false tones.
+
+### Counts, and other readings with a fixed step
+
+Unless you give `noise`, a converter's or a sensor's own step is seen only where three or more
+readings in a row are equal. Readings that have no such run, and little noise, can give false tones,
+more so in a long record. Set `noise` to one step for those. A `noise` of under a quarter of a step
+says that the readings weren't rounded to it.
+
+Readings can't settle whether a tone under a step is the signal's or their rounding's, so the rule is
+that **the list ends where rounding the stronger tones accounts for the next one.** It does so if
+they match every reading to three quarters of a step, in readings that repeat in runs or cycles. It
+also does if rounding them would make most of that tone, in noise of under 0.4 of a step. The limit
+is that a true tone can be lost, whether or not you give `noise`, if it's under a step high, or under
+about two steps and brief. Noise of a step in the signal makes the rounding white, and then a long
+record shows tones that are far smaller.
+
+**A few stray counts in a quiet stretch don't cost you a tone that's many steps high.** Unless you
+give `noise`, up to ten are set aside in finding the frequencies and decay rates. They have to be
+beside 16 or more equal readings, and no taller than a quarter of the signal. They still count in the
+amplitudes, the baseline and the errors. Any others count as noise, or as bad samples.
 
 ### Meters that change range within a decade
 
@@ -233,6 +278,10 @@ A tone's numbers and an estimated baseline are finite, and no two tones have bot
 and the same decay rate. A call that would break either rule fails as `out_of_range`. It's proved
 that no answer gets past these checks.
 
+The tones' `fit_error` is compared with an empty list's, and it's proved that no answer has a larger
+one, unless `has_more` is true. That both errors are worked out rightly, and that the empty list's
+estimated baseline is the mean, is only tested.
+
 ## What's only tested
 
 All the numerical work: that the solver converges, that the tones are the signal's own, that a
@@ -246,19 +295,25 @@ exponential, or the other way around.
 Telling rounding from tones is only tested too. Of drawn records with one to three tones, 40 to 1,000
 samples and 3 to 10 digits, at most 1 in 100 gets a false tone, and at most 1 in 100 loses a tone
 that's five steps high in a tenth of the samples, and in 12 or more. The same holds for a meter
-that changes range at a leading 2, once its readings are rounded to the shorter count.
+that changes range at a leading 2, once its readings are rounded to the shorter count. Those records
+with faint tones have no noise. With noise, it holds for 200 to 1,000 samples of 3 to 6 digits, if
+the loud tones are gone by the middle, and the quiet end shows the faint one at 13 times the noise.
 
-Each mistake is as rare in drawn fixed-step readings that settle: up to 4,000 samples of ringing, or
-of a short tone on a slow exponential, and up to 1,000 of a converter's counts that are written to 3
-to 8 digits.
+Each mistake is as rare in drawn fixed-step readings that settle: up to 4,000 samples of ringing
+around 0, or of a short tone on a slow exponential, and up to 1,000 of a converter's counts that are
+written to 3 to 8 digits. Ringing that settles between two steps does worse: at 4,000 samples, up to
+1 record in 6 gets a false tone.
+
+Drawn records also test that up to six stray counts cost no tone, that up to 70,000 counts give just
+their own tones with `noise` at a step, and that rounding a long record at most triples its time.
 
 An estimated baseline's value is only tested, unless the samples are equal. So is it that adding an
 amount moves only the baseline, and that `max_poles` doesn't move it. For one decay in white noise,
 in records of 20 to 400 samples and 0.05 to 40 time constants, the level and the rate scatter at most
 1.5 times as much as a plain least-squares fit's, and usually 1.1 to 1.2 times. Where noise all but
 hides the curve's bend, both give a wild level now and then, and this one's can be wilder. Of drawn
-exact or rounded records that settle on a given or estimated baseline, with one or two tones and 60
-to 1,000 samples, at most 1 in 100 gets a false tone or loses one.
+exact or rounded records that settle on a given or estimated baseline, with one or two tones, 60
+to 1,000 samples and up to 30 time constants, at most 1 in 100 gets a false tone or loses one.
 
 That `start` is the strike is only tested, against exact arithmetic on short records with many ties.
 Of 100 noisy records of a beam, each with 200 quiet samples first, at least 97 give the strike and
