@@ -78,8 +78,7 @@ pub fn find<T: Scalar>(samples: [T], noise: Noise, limit: Size, offset: Offset =
     count = strengths.count_poles(noise)
     needed = fewest_needed(strongest[..count], samples, offset, noise)
 
-    // Once the values are down to the rounding's own, a deeper search would only find more of
-    // those.
+    // Once the values are down to the rounding's own, a deeper search would only find more such.
     is_enough =
       needed <= block - margin and (needed < count or not strengths.could_hide_poles(noise, depth))
     if is_enough or block >= depth {
@@ -131,9 +130,8 @@ fn solve<T: Scalar>(
 }
 
 // Where ringing is about a step high, its rounding error rings with it, and in a long record stands
-// above any white noise. So this returns the fewest poles that match repeating readings to
-// within their rounding, or whose own rounding makes the next value. It's all of them if no fewer
-// do.
+// above any white noise. So this returns the fewest poles that match repeating readings to within
+// their rounding, or whose own rounding makes the next value. It's all of them if no fewer do.
 fn fewest_needed<T: Scalar>(
   signal: [Singular<T>],
   samples: [T],
