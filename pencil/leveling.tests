@@ -1,13 +1,13 @@
 import random
 import ./digits
+import /test/signals
 
 // A discharge with a hum of some height, in noise, read to three digits.
 fn search(noise: F64, seed: Int, hum: F64 = 0.0005, rate: F64 = 0.03) -> Found {
   var rng = random.new(seed)
   readings = List.filled_by(200, n => {
     volts = 5.0 * (-rate * F64(n)).exp() + hum * (1.3 * F64(n)).cos() + noise * rng.normal()
-    step = F64(10).pow(volts.abs().log10().floor() - 2.0)
-    (volts / step).round() * step
+    signals.roughly_written_to(volts, 3)
   })
 
   find(readings, digits.steps(readings) else panic("the readings are rounded"), 64)

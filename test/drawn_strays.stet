@@ -4,7 +4,8 @@
 import math { tau }
 import random { Rng }
 import tones { Complex, Options }
-import ./records { Wave, has_match, passes, readings, spread, tones_in, written_to }
+import ./records { has_match, passes, readings, spread, tones_in }
+import ./signals { Wave, roughly_written_to }
 
 type Kind = ringing | swelling | ringing_on_stairs | written_counts
 
@@ -19,7 +20,7 @@ fn Kind.draw(self, edit rng: Rng, size: Size) -> List<Wave> {
 
   match self {
     :ringing | :written_counts => ringing
-    :swelling => ringing.map(wave => wave.reversed(size))
+    :swelling => ringing.map(wave => records.reversed(wave, size))
     :ringing_on_stairs => [ringing[0], Wave { decay_rate: 12.0 / F64(size), amplitude: 300.0 }]
   }
 }
@@ -57,8 +58,8 @@ fn keeps_its_tones(edit rng: Rng, kind: Kind) -> Bool {
   digits = if kind == :written_counts { 3 } else { 16 }
   found = [counts, with_strays(edit rng, counts)].map(record => {
     samples = record.map(z => Complex {
-      re: written_to((level + z.re) * step, digits),
-      im: written_to(z.im * step, digits),
+      re: roughly_written_to((level + z.re) * step, digits),
+      im: roughly_written_to(z.im * step, digits),
     })
 
     tones_in(samples, options, is_real)

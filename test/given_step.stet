@@ -3,7 +3,8 @@
 import math { tau }
 import random { Rng }
 import tones { Options }
-import ./records { Wave, are_close, has_close, has_match, passes, readings, spread, tones_in }
+import ./records { has_match, passes, readings, spread, tones_in }
+import ./signals { Wave, are_close, has_close }
 
 const one_step = Options { noise: 1.0 }
 

@@ -1,6 +1,7 @@
 // Counts from a converter that's so quiet that it rests on one reading, apart from a few strays.
 
-import ./records { Wave, are_close, passes, readings, tones_in }
+import ./records { passes, readings, tones_in }
+import ./signals { Wave, are_close }
 
 const two_modes = [
   Wave { frequency: 0.1, decay_rate: 0.05, amplitude: 100.0 },

@@ -2,14 +2,16 @@
 
 import math { tau }
 import random { Rng }
-import ./records { Wave, has_close, has_match, passes, readings, spread, tones_in, written_to }
+import ./records { has_match, passes, readings, spread, tones_in }
+import ./signals { Wave, has_close, roughly_written_to }
 
 const loud = Wave { decay_rate: 0.2, amplitude: 5.0 }
 const faint = Wave { frequency: 0.9 / tau, decay_rate: 0.005, amplitude: 0.0003 }
 
 fn finds_beside_loud(others: [Wave], wanted: Size) -> Bool {
   passes("an exponential and {others.size} faint tones", wanted, 100, rng => {
-    found = tones_in(readings(edit rng, [loud] + others, 400, 0.000003, x => written_to(x, 3)))
+    found =
+      tones_in(readings(edit rng, [loud] + others, 400, 0.000003, x => roughly_written_to(x, 3)))
     found.size == 1 + others.size
       and has_close(found, loud)
       and others.all(wave => has_close(found, wave, 0.2))
@@ -43,8 +45,8 @@ fn gives_drawn_waves(edit rng: Rng, has_faint: Bool) -> Bool {
     })
   }
 
-  if rng.chance(0.25) { waves = waves.map(wave => wave.reversed(size)) }
-  samples = readings(edit rng, waves, size, noise, x => written_to(x, digits))
+  if rng.chance(0.25) { waves = waves.map(wave => records.reversed(wave, size)) }
+  samples = readings(edit rng, waves, size, noise, x => roughly_written_to(x, digits))
   found = tones_in(samples, is_real: rng.chance(0.7))
   found.size == waves.size and waves.all(wave => has_match(found, wave, size))
 }

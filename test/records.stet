@@ -1,23 +1,16 @@
-// Makes records from known waves, and judges the tones that come back. The scripts share this.
+// Draws records at random for the scripts, and counts those that come out right. Time is counted in
+// samples.
 
 import math { tau }
 import random { Rng }
 import tones { Complex, Options, Tone }
-
-// Time is counted in samples.
-pub data Wave { frequency: F64 = 0.0, decay_rate: F64 = 0.0, amplitude: F64, phase: F64 = 0.0 }
+import ./signals { Wave, complex_samples, map_parts }
 
 // Returns a wave that grows as this one fades, and reaches its amplitude where the fitted samples
 // end.
-pub fn Wave.reversed(self, size: Size) -> Wave {
-  amplitude = @amplitude * (-0.9 * @decay_rate * F64(size)).exp()
-  Wave { ..self, decay_rate: -@decay_rate, amplitude }
-}
-
-pub fn written_to(number: F64, digits: Int) -> F64 {
-  if number == 0.0 { return 0.0 }
-  step = F64(10).pow(number.abs().log10().floor() + 1.0 - F64(digits))
-  (number / step).round() * step
+pub fn reversed(wave: Wave, size: Size) -> Wave {
+  amplitude = wave.amplitude * (-0.9 * wave.decay_rate * F64(size)).exp()
+  Wave { ..wave, decay_rate: -wave.decay_rate, amplitude }
 }
 
 // Each power of ten is as likely as any other.
@@ -31,17 +24,7 @@ pub fn readings(
   noise: F64,
   reading_of: fn(F64) -> F64,
 ) -> List<Complex> {
-  List.filled_by(size, n => {
-    exact = math.sum_of(waves, wave => {
-      envelope = wave.amplitude * (-wave.decay_rate * F64(n)).exp()
-      Complex.polar(envelope, tau * wave.frequency * F64(n) + wave.phase)
-    })
-
-    Complex {
-      re: reading_of(exact.re + noise * rng.normal()),
-      im: reading_of(exact.im + noise * rng.normal()),
-    }
-  })
+  map_parts(complex_samples(waves, size, 1.0), x => reading_of(x + noise * rng.normal()))
 }
 
 // A real record is the samples' real parts.
@@ -55,19 +38,6 @@ pub fn tones_in(
   }
 
   tones.analyze_complex(samples, 1.0, options).tones
-}
-
-// The frequency has to be right to 1%, and the decay rate and the amplitude to the tolerance.
-pub fn has_close(found: [Tone], wave: Wave, tolerance: F64 = 0.02) -> Bool {
-  found.any(tone => {
-    tone.frequency.is_near(wave.frequency, 0.01 * wave.frequency)
-      and tone.decay_rate.is_near(wave.decay_rate, tolerance * wave.decay_rate)
-      and tone.amplitude.is_near(wave.amplitude, tolerance * wave.amplitude)
-  })
-}
-
-pub fn are_close(found: [Tone], waves: [Wave]) -> Bool {
-  found.size == waves.size and waves.all(wave => has_close(found, wave))
 }
 
 // Whether a tone is within the width of the wave's peak in a spectrum.

@@ -3,7 +3,8 @@
 import math { tau }
 import random { Rng }
 import tones { Complex }
-import ./records { Wave, are_close, readings, spread, tones_in, written_to }
+import ./records { readings, spread, tones_in }
+import ./signals { Wave, are_close, roughly_written_to }
 
 data Record { waves: List<Wave>, size: Size, noise: F64 = 0.0 }
 
@@ -53,7 +54,7 @@ fn main() {
     Record { waves: [counts], size: 100_000 }.is_fast("counts", x => x.round()),
     Record { waves: [volts], size: 100_000, noise: 0.001 }.is_fast(
       "readings",
-      x => written_to(x, 3),
+      x => roughly_written_to(x, 3),
     ),
   ]
 
@@ -61,7 +62,7 @@ fn main() {
   for _ in 0..10 {
     record = Record.draw(edit rng)
     results.push(record.is_fast("counts", x => x.round()))
-    results.push(record.is_fast("readings", x => written_to(x, 3)))
+    results.push(record.is_fast("readings", x => roughly_written_to(x, 3)))
   }
 
   if results.has(false) { panic("a rounded record was slow") }

@@ -2,7 +2,7 @@
 
 import math { pi }
 import tones { Analysis, Baseline, Complex, Options, Problem, analyze, analyze_complex }
-import ./signals { Wave, are_near, complex_samples, real_samples, written_to }
+import /test/signals { Wave, are_near, complex_samples, real_samples, written_to }
 
 const cooling = Wave { decay_rate: 1.0 / 900.0, amplitude: 65.0 }
 const halving = Wave { decay_rate: F64(2).ln(), amplitude: 8.0 }

@@ -1,6 +1,6 @@
 import math
 import tones { Analysis, Check, Options, analyze, analyze_complex }
-import ./signals { Wave, complex_samples, real_samples, with_noise }
+import /test/signals { Wave, complex_samples, real_samples, with_noise }
 
 const ringing = [Wave { frequency: 4.0, decay_rate: 0.5, amplitude: 2.0, phase: 1.0 }]
 

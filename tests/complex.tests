@@ -1,6 +1,6 @@
 import random
 import tones { Complex, Options, analyze_complex }
-import ./signals { Wave, are_near, complex_samples }
+import /test/signals { Wave, are_near, complex_samples }
 
 test "complex tones come back from the strongest down, and growth is flagged" {
   waves = [

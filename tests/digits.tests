@@ -1,13 +1,14 @@
 // Readings that are written to a few significant digits, so that their step follows their size.
 
 import tones { Complex, Options, Tone, analyze, analyze_complex }
-import ./signals { Wave, complex_readings, real_readings, real_samples, written_to }
+import /test/signals { Wave, complex_readings, real_readings, real_samples, written_to }
 
 const capacitor = Wave { decay_rate: 1.0, amplitude: 5.0 }
 const ringing = Wave { frequency: 8.0, decay_rate: 3.0, amplitude: 2.0, phase: 0.5 }
 
-// The tolerance is relative, and is for the decay rate and the amplitude.
-fn is_close(tone: Tone, wave: Wave, tolerance: F64 = 0.005, radians: F64 = 0.01) -> Bool {
+// This is tighter than `signals.has_close`, since these records have no noise, and it checks the
+// phase and the flag too. The tolerance is relative, and is for the decay rate and the amplitude.
+fn is_precise(tone: Tone, wave: Wave, tolerance: F64 = 0.005, radians: F64 = 0.01) -> Bool {
   tone.frequency.is_near(wave.frequency, 0.005 * wave.frequency.abs())
     and tone.decay_rate.is_near(wave.decay_rate, tolerance * wave.decay_rate.abs())
     and tone.amplitude.is_near(wave.amplitude, tolerance * wave.amplitude)
@@ -15,14 +16,14 @@ fn is_close(tone: Tone, wave: Wave, tolerance: F64 = 0.005, radians: F64 = 0.01)
     and tone.is_growing == (wave.decay_rate < 0.0)
 }
 
-fn is_only(found: [Tone], wave: Wave) -> Bool { found.size == 1 and is_close(found[0], wave) }
+fn is_only(found: [Tone], wave: Wave) -> Bool { found.size == 1 and is_precise(found[0], wave) }
 
 test "a capacitor on an autoranging meter is one exponential, at any power of ten" {
   wave = Wave { ..capacitor, amplitude: each(5.0, 0.000005, 5e-290, 5e300) }
   expect is_only(analyze(real_readings([wave], 100, 0.1, each(3, 4)), 0.1).tones, wave)
 }
 
-// This is the README's own function.
+// This is the README's own function, copied as it stands there.
 fn to_three_digits(reading: F64) -> F64 {
   if reading == 0.0 { return 0.0 }
   step = F64(10).pow(reading.abs().log10().floor() - 2.0)
@@ -65,7 +66,7 @@ test "a faint tone that stands clear of the fourth digit is found" {
   faint = Wave { frequency: 21.0, decay_rate: 0.5, amplitude: 0.002 }
   found = analyze(real_readings([ringing, faint], 300, 0.01, 4), 0.01).tones
   expect found.size == 2
-  expect is_close(found[0], ringing) and is_close(found[1], faint, 0.05)
+  expect is_precise(found[0], ringing) and is_precise(found[1], faint, 0.05)
 }
 
 test "a long record shows a tone that's smaller than one step" {
@@ -82,8 +83,8 @@ test "whole numbers are exact if the noise is given as 0" {
 
   found = analyze(numbers, 1.0, Options { noise: 0.0 }).tones
   expect found.size == 2
-  expect is_close(found[0], Wave { decay_rate: -0.4812, amplitude: 0.7236 })
-  expect is_close(found[1], Wave { frequency: 0.5, decay_rate: 0.4812, amplitude: 0.2764 })
+  expect is_precise(found[0], Wave { decay_rate: -0.4812, amplitude: 0.7236 })
+  expect is_precise(found[1], Wave { frequency: 0.5, decay_rate: 0.4812, amplitude: 0.2764 })
 }
 
 test "a few small whole numbers that double are one growing tone" {
@@ -98,7 +99,7 @@ test "a faint tone that only the quiet end shows is found, and listed last" {
   expect found.size == 2
 
   // The phase is carried back to the start, where the readings don't show the tone.
-  expect is_close(found[0], capacitor) and is_close(found[1], hum, 0.05, radians: 0.03)
+  expect is_precise(found[0], capacitor) and is_precise(found[1], hum, 0.05, radians: 0.03)
 }
 
 test "the quiet end shows a faint tone at any power of ten, and in imaginary readings" {
@@ -122,7 +123,7 @@ test "an offset at which the readings settle is found" {
   readings = real_readings([capacitor, Wave { amplitude: 0.00002 }], 400, 0.1, 3)
   found = analyze(readings, 0.1).tones
   expect found.size == 2
-  expect is_close(found[0], capacitor) and found[1].amplitude.is_near(0.00002, 1e-7)
+  expect is_precise(found[0], capacitor) and found[1].amplitude.is_near(0.00002, 1e-7)
 }
 
 test "a limit on the poles leaves out the faint tone, and says so" {
@@ -135,7 +136,7 @@ test "a limit on the poles leaves out the faint tone, and says so" {
 test "a discharge that's so slow that it's nearly a ramp is one exponential" {
   wave = Wave { ..capacitor, decay_rate: 0.00005 + 0.000031 * F64(each(0..12)) }
   found = analyze(real_readings([wave], each(60, 200), 1.0, 4), 1.0).tones
-  expect found.size == 1 and is_close(found[0], wave, 0.05)
+  expect found.size == 1 and is_precise(found[0], wave, 0.05)
 }
 
 // The readings where it crosses zero are about 1e-15, and differ from one cycle to the next.

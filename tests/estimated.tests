@@ -2,7 +2,7 @@
 
 import random
 import tones { Analysis, Complex, Options, Tone, analyze, analyze_complex }
-import ./signals { Wave, are_near, complex_samples, real_samples, with_noise }
+import /test/signals { Wave, are_near, complex_samples, real_samples, with_noise }
 
 const estimated = Options { baseline: :estimated }
 

@@ -2,7 +2,7 @@
 
 import math { pi }
 import tones { Complex, Options, Problem, analyze, analyze_complex }
-import ./signals { Wave, are_near, real_samples }
+import /test/signals { Wave, are_near, real_samples }
 
 test "a spike in the first sample is a tone that's gone by the second" {
   found = analyze([3.0] + List.filled(each(4, 19), 0.0), 1.0).tones

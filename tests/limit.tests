@@ -2,7 +2,9 @@
 
 import random
 import tones { Analysis, Options, analyze, analyze_complex }
-import ./signals { Wave, are_near, complex_samples, is_near, real_samples, with_noise, written_to }
+import /test/signals {
+  Wave, are_near, complex_samples, is_near, real_samples, with_noise, written_to,
+}
 
 // Steady tones, from the strongest down, whose frequencies are spread evenly from -0.45 to 0.45.
 fn comb(count: Size) -> List<Wave> {

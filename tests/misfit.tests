@@ -3,7 +3,7 @@
 import math
 import random
 import tones { Baseline, Complex, Options, analyze, analyze_complex }
-import ./signals { Wave, are_near, complex_samples, real_samples }
+import /test/signals { Wave, are_near, complex_samples, real_samples }
 
 const decay = Wave { decay_rate: 0.1 }
 

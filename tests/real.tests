@@ -1,7 +1,7 @@
 import math { pi }
 import random
 import tones { Options, analyze }
-import ./signals { Wave, are_near, is_near, real_samples, with_noise }
+import /test/signals { Wave, are_near, is_near, real_samples, with_noise }
 
 const beam = [
   Wave { frequency: 5.0, decay_rate: 0.8, amplitude: 3.0, phase: 0.4 },

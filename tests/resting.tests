@@ -1,7 +1,7 @@
 // Readings that come to rest on a baseline which lies between two of their steps.
 
 import tones { Complex, Options, analyze, analyze_complex }
-import ./signals { Wave, are_near, real_samples, with_noise, written_to }
+import /test/signals { Wave, are_near, real_samples, with_noise, written_to }
 
 test "a given baseline that reads as the samples do isn't wrong" {
   readings = List.filled(20, 0.333)

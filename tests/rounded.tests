@@ -2,7 +2,7 @@
 
 import math { pi }
 import tones { Complex, analyze, analyze_complex }
-import ./signals { Wave, are_near, real_samples }
+import /test/signals { Wave, are_near, real_samples }
 
 test "a thermometer that settles at one reading still shows one exponential" {
   waves = [Wave { amplitude: 20.0 }, Wave { decay_rate: each(0.3, 0.7), amplitude: 70.0 }]

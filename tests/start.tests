@@ -2,7 +2,7 @@
 
 import random
 import tones { Analysis, Baseline, Complex, Options, analyze, analyze_complex }
-import ./signals { Wave, complex_readings }
+import /test/signals { Wave, complex_readings }
 
 const at_strike = Options { start_at_strike: true }
 const none_held_back = Options { ..at_strike, held_back: 0 }

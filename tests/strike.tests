@@ -1,6 +1,6 @@
 import math { pi }
 import tones { Analysis, Baseline, Complex, Options, analyze, analyze_complex }
-import ./signals { Wave, are_near, complex_samples, real_samples }
+import /test/signals { Wave, are_near, complex_samples, real_samples }
 
 const at_strike = Options { start_at_strike: true }
 const exact = Options { ..at_strike, held_back: 0, noise: 0.0 }
