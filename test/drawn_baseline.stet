@@ -3,6 +3,7 @@
 import math
 import random
 import tones { Baseline, Options }
+import ./records { has_few_false_alarms }
 
 // Time is counted in samples.
 data Decay { level: F64, amplitude: F64, rate: F64 }
@@ -90,19 +91,6 @@ fn finds_cooling(baseline: Baseline, most_degrees: F64, most_seconds: F64) -> Bo
   found.size >= 980 and degrees <= most_degrees and seconds <= most_seconds
 }
 
-// The README says about 1 in 1,000, and this allows 2.
-fn has_few_false_alarms(size: Size) -> Bool {
-  var rng = random.new(size), false_alarms = 0
-  for _ in 0..5000 {
-    samples = List.filled_by(size, _ => 21.0 + rng.normal())
-    found = tones.analyze(samples, 1.0, Options { baseline: :estimated }).tones
-    if not found.is_empty() { false_alarms += 1 }
-  }
-
-  Console.print("{false_alarms} of 5000 noise records of size {size} had tones")
-  false_alarms <= 10
-}
-
 fn main() {
   var results: List<Bool> = [
     finds_cooling(:estimated, 0.2, 6.0),
@@ -125,6 +113,9 @@ fn main() {
     }
   }
 
-  for size in [5, 6, 8, 20, 50] { results.push(has_few_false_alarms(size)) }
+  for size in [5, 6, 8, 20, 50] {
+    results.push(has_few_false_alarms(size, 21.0, Options { baseline: :estimated }))
+  }
+
   if results.has(false) { panic("a baseline or its tone was too often wrong") }
 }

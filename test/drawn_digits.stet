@@ -3,19 +3,13 @@
 
 import math { tau }
 import random { Rng }
-import tones { Complex, Tone }
+import tones { Tone }
+import ./records { Tally, readings, spread, tones_in }
+import ./signals { Wave, digit_step, roughly_written_to }
 
 type Kind = ordinary | fading_and_growing | steep | faint | periodic | noisy | changing_range
 
-// Time is counted in samples.
-data Wave { frequency: F64, decay_rate: F64, amplitude: F64, phase: F64 }
-
-fn Wave.envelope(self, n: Int) -> F64 { @amplitude * (-@decay_rate * F64(n)).exp() }
-
 data Record { kind: Kind, waves: List<Wave>, size: Size, digits: Int, is_real: Bool, noise: F64 }
-
-// Each power of ten is as likely as any other.
-fn spread(edit rng: Rng, low: F64, high: F64) -> F64 { low * (high / low).pow(rng.float()) }
 
 fn Record.draw(edit rng: Rng, kind: Kind, digits: Int) -> Record {
   size = spread(edit rng, 40.0, 1001.0).to_int_clamped(40, 1000)
@@ -52,43 +46,18 @@ fn Record.draw(edit rng: Rng, kind: Kind, digits: Int) -> Record {
   Record { kind, waves, size, digits, is_real, noise }
 }
 
-fn Record.step_at(self, number: F64) -> F64 {
-  F64(10).pow(number.abs().log10().floor() + 1.0 - F64(@digits))
-}
-
-// As in a user's own arithmetic, this may miss the float that's nearest to the decimal.
-fn Record.read(self, edit rng: Rng, exact: F64) -> F64 {
-  var number = exact + @noise * rng.normal()
-  if number == 0.0 { return 0.0 }
+fn Record.read(self, number: F64) -> F64 {
+  if @kind != :changing_range or number == 0.0 { return roughly_written_to(number, @digits) }
 
   // Such a meter shows one more digit after a leading 1, and the README says to round that away.
-  if @kind == :changing_range
-      and number.abs() / @step_at(number) < 2.0 * F64(10).powi(@digits - 1) {
-    number = rounded(number, @step_at(number) / 10.0)
-  }
-
-  rounded(number, @step_at(number))
+  step = digit_step(number, @digits)
+  has_leading_one = number.abs() / step < 2.0 * F64(10).powi(@digits - 1)
+  shown = if has_leading_one { signals.to_step(number, step / 10.0) } else { number }
+  roughly_written_to(shown, @digits)
 }
-
-fn rounded(number: F64, step: F64) -> F64 { (number / step).round() * step }
 
 fn Record.analyze(self, edit rng: Rng) -> List<Tone> {
-  readings = List.filled_by(@size, n => {
-    exact = math.sum_of(@waves, wave => {
-      Complex.polar(wave.envelope(n), tau * wave.frequency * F64(n) + wave.phase)
-    })
-
-    Complex { re: @read(edit rng, exact.re), im: @read(edit rng, exact.im) }
-  })
-
-  if @is_real { return tones.analyze(readings.map(z => z.re), 1.0).tones }
-  tones.analyze_complex(readings, 1.0).tones
-}
-
-// Whether the tone is within the width of the wave's peak in a spectrum.
-fn Record.is_match(self, tone: Tone, wave: Wave) -> Bool {
-  distance = (tau * (tone.frequency - wave.frequency)).hypot(tone.decay_rate - wave.decay_rate)
-  distance <= max(wave.decay_rate.abs(), 3.0 / F64(@size))
+  tones_in(readings(edit rng, @waves, @size, @noise, x => @read(x)), is_real: @is_real)
 }
 
 // Whether the wave is five steps high, and well over the noise, in a fair part of the fitted
@@ -96,8 +65,8 @@ fn Record.is_match(self, tone: Tone, wave: Wave) -> Bool {
 fn Record.shows(self, wave: Wave) -> Bool {
   var clear = 0
   for n in 0..9 * @size / 10 {
-    step = @step_at(math.sum_of(@waves, other => other.envelope(n)))
-    if wave.envelope(n) > max(5.0 * step, 15.0 * @noise) { clear += 1 }
+    step = digit_step(math.sum_of(@waves, other => other.envelope(F64(n))), @digits)
+    if wave.envelope(F64(n)) > max(5.0 * step, 15.0 * @noise) { clear += 1 }
   }
 
   clear >= max(12, @size / 10)
@@ -105,24 +74,16 @@ fn Record.shows(self, wave: Wave) -> Bool {
 
 const record_count = 600
 
-// Each mistake may happen in 1 record of 100.
 fn passes(kind: Kind) -> Bool {
-  var rng = random.new(Int(kind)), false_tones = 0, lost_tones = 0
+  var rng = random.new(Int(kind)), tally = Tally {}
   for k in 0..record_count {
     digits = if k % 4 < 3 { 3 + k % 4 } else { rng.between(6, 10) }
     record = Record.draw(edit rng, kind, digits)
-    found = record.analyze(edit rng)
-    has_stray = found.any(tone => not record.waves.any(wave => record.is_match(tone, wave)))
-    if has_stray or found.size > record.waves.size { false_tones += 1 }
-
     shown = record.waves.filter(wave => record.shows(wave))
-    if shown.any(wave => not found.any(tone => record.is_match(tone, wave))) { lost_tones += 1 }
+    tally.add(record.analyze(edit rng), record.waves, shown, record.size)
   }
 
-  Console.print(
-    "{kind.name}: of {record_count}, {false_tones} got a false tone and {lost_tones} lost one"
-  )
-  100 * max(false_tones, lost_tones) <= record_count
+  tally.passes(kind.name)
 }
 
 fn main() {

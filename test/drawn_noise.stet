@@ -4,6 +4,7 @@
 import math { tau }
 import random
 import tones { Options }
+import ./signals { Wave, real_samples }
 
 const record_count = 3000
 
@@ -18,10 +19,8 @@ fn passes(oscillates: Bool, noise: F64?) -> Bool {
 
     // The edge is at about 10 of these units for an oscillation, and 5 for an exponential.
     amplitude = decay_rate * F64(size).sqrt() * (3.0 + 12.0 * rng.float())
-    samples = List.filled_by(size, n => {
-      envelope = amplitude * (-decay_rate * F64(n)).exp()
-      envelope * (tau * frequency * F64(n) + phase).cos() + rng.normal()
-    })
+    wave = Wave { frequency, decay_rate, amplitude, phase }
+    samples = real_samples([wave], size, 1.0).map(x => x + rng.normal())
 
     [tone, ..] = tones.analyze(samples, 1.0, Options { noise }).tones else continue
     found_count += 1

@@ -3,27 +3,21 @@
 
 import math { tau }
 import random { Rng }
-import tones { Baseline, Complex, Options, Tone }
+import tones { Baseline, Complex, Options }
+import ./records { distance, spread, tones_in }
+import ./signals { Wave, complex_samples, map_parts, roughly_written_to, to_step }
 
 type Kind = exact | digits | fixed_step | counts | faint_noise
 
-// Time is counted in samples.
-data Wave { frequency: F64, decay_rate: F64, amplitude: F64, phase: F64 }
-
 data Record { level: Complex, waves: List<Wave>, readings: List<Complex>, is_real: Bool }
-
-// Each power of ten is as likely as any other.
-fn spread(edit rng: Rng, low: F64, high: F64) -> F64 { low * (high / low).pow(rng.float()) }
-
-fn rounded(number: F64, step: F64) -> F64 { (number / step).round() * step }
 
 fn Kind.read(self, edit rng: Rng, number: F64) -> F64 {
   match self {
     :exact => number
-    :digits => rounded(number, F64(10).pow(number.abs().log10().floor() - 2.0))
-    :fixed_step => rounded(number, 0.01)
-    :counts => rounded(number, 5.0 / 1023.0)
-    :faint_noise => rounded(number + 0.002 * rng.normal(), 0.01)
+    :digits => roughly_written_to(number, 3)
+    :fixed_step => to_step(number, 0.01)
+    :counts => to_step(number, 5.0 / 1023.0)
+    :faint_noise => to_step(number + 0.002 * rng.normal(), 0.01)
   }
 }
 
@@ -49,35 +43,18 @@ fn Record.draw(edit rng: Rng, kind: Kind) -> Record {
     }
   })
 
-  readings = List.filled_by(size, n => {
-    exact = level + math.sum_of(waves, wave => {
-      envelope = wave.amplitude * (-wave.decay_rate * F64(n)).exp()
-      Complex.polar(envelope, tau * wave.frequency * F64(n) + wave.phase)
-    })
-
-    Complex { re: kind.read(edit rng, exact.re), im: kind.read(edit rng, exact.im) }
-  })
-
-  Record { level, waves, readings, is_real }
+  exact =
+    complex_samples(waves, size, 1.0).map(z => Complex { re: level.re + z.re, im: level.im + z.im })
+  Record { level, waves, readings: map_parts(exact, x => kind.read(edit rng, x)), is_real }
 }
 
-fn Record.analyze(self, baseline: Baseline) -> List<Tone> {
-  if @is_real {
-    return tones.analyze(@readings.map(z => z.re), 1.0, Options { baseline }).tones
-  }
-
-  tones.analyze_complex(@readings, 1.0, Options { baseline }).tones
-}
-
-// Whether the tone is within the width of the wave's peak in a spectrum.
-fn Record.is_match(self, tone: Tone, wave: Wave) -> Bool {
-  distance = (tau * (tone.frequency - wave.frequency)).hypot(tone.decay_rate - wave.decay_rate)
-  distance <= wave.decay_rate
-}
-
+// This is tighter than `records.are_matches`, which lets a peak be as wide as 3 over the record's
+// size. A wave here may fade more slowly than that, and a wrong baseline shows as an error in its
+// rate, which so wide a match would let through.
 fn Record.gives_its_waves(self, baseline: Baseline) -> Bool {
-  found = @analyze(baseline)
-  found.size == @waves.size and @waves.all(wave => found.any(tone => @is_match(tone, wave)))
+  found = tones_in(@readings, Options { baseline }, @is_real)
+  found.size == @waves.size
+    and @waves.all(wave => found.any(tone => distance(tone, wave) <= wave.decay_rate))
 }
 
 const record_count = 500

@@ -2,8 +2,8 @@
 // strike and its three modes.
 
 import math { tau }
-import random
 import tones { Analysis, Options }
+import ./records { passes }
 
 const interval = 0.001  // In seconds.
 
@@ -24,14 +24,10 @@ fn is_right(analysis: Analysis) -> Bool {
 }
 
 fn main() {
-  var rng = random.new(1), right_count = 0
-  for _ in 0..100 {
+  is_often_right = passes("the strike and three modes", 97, 100, rng => {
     samples = List.filled_by(2000, n => beam_at(F64(n - 200) * interval) + 0.01 * rng.normal())
-    if is_right(tones.analyze(samples, interval, Options { start_at_strike: true })) {
-      right_count += 1
-    }
-  }
+    is_right(tones.analyze(samples, interval, Options { start_at_strike: true }))
+  })
 
-  Console.print("{right_count} of 100 records gave the strike and the three modes")
-  if right_count < 97 { panic("too many records gave the wrong start or tones") }
+  if not is_often_right { panic("too many records gave the wrong start or tones") }
 }

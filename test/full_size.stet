@@ -1,17 +1,14 @@
 // What's too slow for the ordinary tests: a long record, and many short ones.
 
-import math { tau }
-import random
 import tones
+import ./records { has_few_false_alarms }
+import ./signals { Wave, real_samples, roughly_written_to, with_noise }
 
 // The record holds only nine cycles, so a short window would see little more than noise.
 fn check_long_record(size: Size) {
-  var rng = random.new(1)
   interval = 1.0 / F64(size)
-  samples = List.filled_by(size, n => {
-    time = F64(n) * interval
-    (-2.0 * time).exp() * (tau * 9.3 * time).cos() + 0.1 * rng.normal()
-  })
+  samples =
+    with_noise(real_samples([Wave { frequency: 9.3, decay_rate: 2.0 }], size, interval), 0.1, 1)
 
   analysis = tones.analyze(samples, interval)
   [tone] = analysis.tones else { panic("a long record gave {analysis.tones.size} tones") }
@@ -22,15 +19,12 @@ fn check_long_record(size: Size) {
   if not is_right { panic("a long record gave the wrong tone") }
 }
 
-fn written_to(volts: F64, digits: Int) -> F64 {
-  step = F64(10).pow(volts.abs().log10().floor() + 1.0 - F64(digits))
-  (volts / step).round() * step
-}
+const discharge = Wave { decay_rate: 1.0, amplitude: 5.0 }
 
 // Dozens of readings in a row are equal, and their step changes with each power of ten.
 fn check_long_discharge(size: Size) {
   interval = 10.0 / F64(size)
-  readings = List.filled_by(size, n => written_to(5.0 * (-F64(n) * interval).exp(), 3))
+  readings = real_samples([discharge], size, interval).map(x => roughly_written_to(x, 3))
 
   analysis = tones.analyze(readings, interval)
   [tone] = analysis.tones else { panic("a long discharge gave {analysis.tones.size} tones") }
@@ -43,10 +37,8 @@ fn check_long_discharge(size: Size) {
 // Noise that's louder than the rounding needs one search, just as it does if its level is given. So
 // the two times are alike on any machine, where a second search would take six times as long.
 fn check_noisy_readings_are_fast(size: Size) {
-  var rng = random.new(1)
-  readings = List.filled_by(size, n => {
-    written_to(5.0 * (-10.0 * F64(n) / F64(size)).exp() + 0.001 * rng.normal(), 6)
-  })
+  exact = real_samples([discharge], size, 10.0 / F64(size))
+  readings = with_noise(exact, 0.001, 1).map(x => roughly_written_to(x, 6))
 
   // The best of several tries leaves out the moments when the machine was busy.
   var estimated = F64.infinity(), given = F64.infinity()
@@ -70,11 +62,8 @@ fn seconds_to_find(tone_count: Size, readings: [F64], options: tones.Options) ->
 
 // The record ends after half of a time constant, long before it settles.
 fn cooling_readings(size: Size) -> List<F64> {
-  var rng = random.new(1)
-  List.filled_by(
-    size,
-    n => (21.0 + 65.0 * (-0.5 * F64(n) / F64(size)).exp() + 0.1 * rng.normal()).round_to(1),
-  )
+  waves = [Wave { amplitude: 21.0 }, Wave { decay_rate: 0.5, amplitude: 65.0 }]
+  with_noise(real_samples(waves, size, 1.0 / F64(size)), 0.1, 1).map(x => x.round_to(1))
 }
 
 fn check_long_cooling(size: Size) {
@@ -101,19 +90,6 @@ fn check_baseline_is_fast(size: Size, baseline: tones.Baseline) {
   if with_baseline > 2.0 * without { panic("a baseline was slow") }
 }
 
-// The README says about 1 in 1,000, and this allows 2.
-fn check_false_alarms(size: Size) {
-  var rng = random.new(size), false_alarms = 0
-  for _ in 0..5000 {
-    noise = List.filled_by(size, _ => rng.normal())
-    if not tones.analyze(noise, 1.0).tones.is_empty() { false_alarms += 1 }
-  }
-
-  if false_alarms > 10 {
-    panic("{false_alarms} of 5000 noise records of size {size} had tones")
-  }
-}
-
 fn main() {
   check_long_record(200_000)
   check_long_discharge(100_000)
@@ -121,5 +97,7 @@ fn main() {
   check_long_cooling(200_000)
   check_baseline_is_fast(5000, :estimated)
   check_baseline_is_fast(5000, :given(21.0))
-  for size in [4, 8, 20, 50] { check_false_alarms(size) }
+  if not [4, 8, 20, 50].all(size => has_few_false_alarms(size)) {
+    panic("noise too often gave tones")
+  }
 }

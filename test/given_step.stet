@@ -3,7 +3,7 @@
 import math { tau }
 import random { Rng }
 import tones { Options }
-import ./records { has_match, passes, readings, spread, tones_in }
+import ./records { are_matches, passes, readings, spread, tones_in }
 import ./signals { Wave, are_close, has_close }
 
 const one_step = Options { noise: 1.0 }
@@ -55,7 +55,7 @@ fn gives_drawn_waves(edit rng: Rng, kind: Kind) -> Bool {
   counts = readings(edit rng, waves, size, noise, x => x.round() * step)
 
   found = tones_in(counts, Options { noise: step }, rng.chance(0.7))
-  found.size == waves.size and waves.all(wave => has_match(found, wave, size))
+  are_matches(found, waves, size)
 }
 
 // Its few different readings are all many steps apart.
@@ -69,7 +69,7 @@ fn gives_periodic_wave(edit rng: Rng) -> Bool {
   step = if rng.chance(0.5) { 1.0 } else { spread(edit rng, 1e-6, 1.0) }
   counts = readings(edit rng, [wave], 15_000, 0.0, x => x.round() * step)
   found = tones_in(counts, Options { noise: step }, rng.chance(0.7))
-  found.size == 1 and has_match(found, wave, counts.size)
+  are_matches(found, [wave], counts.size)
 }
 
 fn main() {

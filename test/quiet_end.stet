@@ -2,7 +2,7 @@
 
 import math { tau }
 import random { Rng }
-import ./records { has_match, passes, readings, spread, tones_in }
+import ./records { are_matches, passes, readings, spread, tones_in }
 import ./signals { Wave, has_close, roughly_written_to }
 
 const loud = Wave { decay_rate: 0.2, amplitude: 5.0 }
@@ -48,7 +48,7 @@ fn gives_drawn_waves(edit rng: Rng, has_faint: Bool) -> Bool {
   if rng.chance(0.25) { waves = waves.map(wave => records.reversed(wave, size)) }
   samples = readings(edit rng, waves, size, noise, x => roughly_written_to(x, digits))
   found = tones_in(samples, is_real: rng.chance(0.7))
-  found.size == waves.size and waves.all(wave => has_match(found, wave, size))
+  are_matches(found, waves, size)
 }
 
 fn main() {

@@ -40,12 +40,52 @@ pub fn tones_in(
   tones.analyze_complex(samples, 1.0, options).tones
 }
 
-// Whether a tone is within the width of the wave's peak in a spectrum.
+// How far apart their peaks are in a spectrum, in radians for each sample.
+pub fn distance(tone: Tone, wave: Wave) -> F64 {
+  (tau * (tone.frequency - wave.frequency)).hypot(tone.decay_rate - wave.decay_rate)
+}
+
+// Whether the tone is within the width of the wave's peak, in the spectrum of a record of this
+// size.
+fn is_match(tone: Tone, wave: Wave, size: Size) -> Bool {
+  distance(tone, wave) <= max(wave.decay_rate.abs(), 3.0 / F64(size))
+}
+
 pub fn has_match(found: [Tone], wave: Wave, size: Size) -> Bool {
-  found.any(tone => {
-    distance = (tau * (tone.frequency - wave.frequency)).hypot(tone.decay_rate - wave.decay_rate)
-    distance <= max(wave.decay_rate.abs(), 3.0 / F64(size))
-  })
+  found.any(tone => is_match(tone, wave, size))
+}
+
+pub fn are_matches(found: [Tone], waves: [Wave], size: Size) -> Bool {
+  found.size == waves.size and waves.all(wave => has_match(found, wave, size))
+}
+
+// Counts the records that were tried, and those that went wrong in each way.
+pub data Tally { tried: Int = 0, false_tones: Int = 0, lost_tones: Int = 0 }
+
+// The record was made from `waves`, and plainly shows those in `shown`.
+pub fn Tally.add(edit self, found: [Tone], waves: [Wave], shown: [Wave], size: Size) {
+  @tried += 1
+  has_other = found.any(tone => not waves.any(wave => is_match(tone, wave, size)))
+  if has_other or found.size > waves.size { @false_tones += 1 }
+  if shown.any(wave => not has_match(found, wave, size)) { @lost_tones += 1 }
+}
+
+// Each mistake may happen in 1 record of 100.
+pub fn Tally.passes(self, name: Str) -> Bool {
+  Console.print("{name}: of {@tried}, {@false_tones} got a false tone and {@lost_tones} lost one")
+  100 * max(@false_tones, @lost_tones) <= @tried
+}
+
+// White noise on a level may give tones in 2 records of 1,000. The README says about 1.
+pub fn has_few_false_alarms(size: Size, level: F64 = 0.0, options: Options = Options {}) -> Bool {
+  var rng = random.new(size), false_alarms = 0
+  for _ in 0..5000 {
+    samples = List.filled_by(size, _ => level + rng.normal())
+    if not tones.analyze(samples, 1.0, options).tones.is_empty() { false_alarms += 1 }
+  }
+
+  Console.print("{false_alarms} of 5000 noise records of size {size} had tones")
+  false_alarms <= 10
 }
 
 // Tries `count` records, and returns whether at least `wanted` of them came out right.
