@@ -1,3 +1,5 @@
+// Records with a known strike, and the tones that they give from there.
+
 import math { pi }
 import tones { Analysis, Baseline, Complex, Options, analyze, analyze_complex }
 import /test/signals { Wave, are_near, complex_samples, real_samples }

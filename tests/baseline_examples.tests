@@ -1,4 +1,4 @@
-// Signals that settle on a baseline.
+// Signals that settle on a known baseline, which is given or estimated.
 
 import math { pi }
 import tones { Analysis, Baseline, Complex, Options, Problem, analyze, analyze_complex }

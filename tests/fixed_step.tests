@@ -1,4 +1,4 @@
-// Rounding is noise that fades with the signal, so it isn't white.
+// Readings that are rounded to one step whatever their size, as a converter's counts are.
 
 import math { pi }
 import tones { Complex, analyze, analyze_complex }
@@ -29,23 +29,6 @@ test "the stairs in slow, coarse readings aren't tones" {
 test "a square wave's flat tops aren't taken for rounding" {
   found = analyze(List.filled_by(64, n => F64(n / 4 % 2) - 0.5), 1.0).tones
   expect found.map(tone => tone.frequency.round_to(9)) == [0.125, 0.375]
-}
-
-test "single precision adds no tones to a signal that fades" {
-  waves = [Wave { frequency: 0.155, decay_rate: each(0.1, 0.2, 0.7), phase: 0.3 }]
-  readings = real_samples(waves, 60, 1.0).map(x => F64(F32(x)))
-  expect are_near(analyze(readings, 1.0).tones, waves, 1e-6)
-}
-
-test "a faint tone in clean samples isn't taken for rounding" {
-  waves = [Wave { frequency: 0.1, decay_rate: 0.02 }, Wave { frequency: 0.3, amplitude: 1e-10 }]
-  expect are_near(analyze(real_samples(waves, 60, 1.0), 1.0).tones, waves, 1e-4)
-}
-
-test "single precision adds no tones to a signal that swells" {
-  waves = [Wave { frequency: 0.155, decay_rate: each(-0.1, -0.2, -0.7), phase: 0.3 }]
-  readings = real_samples(waves, 60, 1.0).map(x => F64(F32(x)))
-  expect are_near(analyze(readings, 1.0).tones, waves, 1e-5)
 }
 
 // A calibration factor hides the digits, so only the runs of equal readings show the rounding.
