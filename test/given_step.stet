@@ -6,22 +6,22 @@ import tones { Options }
 import ./records { are_matches, passes, readings, spread, tones_in }
 import ./signals { Wave, are_close, has_close }
 
-const one_step = Options { noise: 1.0 }
-
 fn ringing(size: Size) -> Wave {
   Wave { frequency: 0.8 / tau, decay_rate: 15.0 / F64(size), amplitude: 900.0 }
 }
 
-fn gives_its_waves(waves: [Wave], size: Size) -> Bool {
-  passes("{waves.size} waves in {size} counts", 1, 1, rng => {
-    are_close(tones_in(readings(edit rng, waves, size, 0.0, x => x.round()), one_step), waves)
+fn gives_its_waves(waves: [Wave], size: Size, noise: F64 = 1.0) -> Bool {
+  passes("{waves.size} waves in {size} counts, with noise {noise}", 1, 1, rng => {
+    counts = readings(edit rng, waves, size, 0.0, x => x.round())
+    are_close(tones_in(counts, Options { noise }), waves)
   })
 }
 
 fn finds_faint_tone(strong: Wave, noise: F64) -> Bool {
   faint = Wave { frequency: 2.0 / tau, amplitude: 0.2 }
   passes("a fifth of a step in noise of {noise}", 9, 10, rng => {
-    found = tones_in(readings(edit rng, [strong, faint], 50_000, noise, x => x.round()), one_step)
+    counts = readings(edit rng, [strong, faint], 50_000, noise, x => x.round())
+    found = tones_in(counts, Options { noise: 1.0 })
     found.size == 2
       and has_close(found, strong)
       and found[1].frequency.is_near(faint.frequency, 0.01 * faint.frequency)
@@ -78,6 +78,9 @@ fn main() {
     gives_its_waves([ringing(50_000)], 50_000),
     gives_its_waves([ringing(100_000)], 100_000),
     gives_its_waves([ringing(50_000), small], 50_000),
+
+    // The noise may also be given as the rounding's own deviation.
+    gives_its_waves([ringing(50_000)], 50_000, noise: 0.29),
     passes("periodic", 30, 30, rng => gives_periodic_wave(edit rng)),
     finds_faint_tone(ringing(50_000), 1.0),
 
