@@ -17,7 +17,7 @@ import ./pencil/modes { Component, Fit, Mode }
 import ./pencil/offset { Offset }
 import ./pencil/poles { Found }
 import ./pencil/rounding
-import ./pencil/runs { without_strays }
+import ./pencil/strays
 import ./pencil/strike
 
 pub type Complex = complex.Complex
@@ -537,8 +537,8 @@ fn find_poles<T: Scalar>(
   }
 
   // Every sign of rounding is read from these, so that a stray count can mislead none of them.
-  readings = without_strays(scaled)
-  if digits.steps(without_strays(samples)) is some(steps) {
+  readings = strays.removed_from(scaled)
+  if digits.steps(strays.removed_from(samples)) is some(steps) {
     leveling.find(readings, steps.map(step => step.ldexp(-exponent)), options.max_poles, offset)
   } else {
     poles.find(readings, :unknown(rounding.clues(readings, offset)), options.max_poles, offset)

@@ -7,7 +7,8 @@ import ./digits
 import ./grid
 import ./noise { Clues }
 import ./offset { Offset }
-import ./runs { is_quiet, is_settled, resting_reading, shortest_rest }
+import ./rest { MainRest, is_long_rest, is_rest, shortest_rest }
+import ./runs
 
 // This many readings in a row seldom come again by chance.
 const pattern_size = 16
@@ -60,17 +61,14 @@ fn Stairs.of<T: Scalar>(samples: [T]) -> Stairs? {
   for sample in samples { span = max(span, distance(sample, samples[0])) }
 
   var all = runs.of(samples)
-  resting = resting_reading(all)
+  main_rest = MainRest.of(all)
   longest = all.swap_remove(try all.find_max_by(run => run.size)).size
 
   // An exact signal, such as a square wave, can have runs too. But it has few levels, and moves on.
   is_staircase = longest >= 3 and span >= 8.0 * step
-  has_settled = is_settled(longest, samples.size)
+  has_settled = is_long_rest(longest, samples.size)
   if all.is_empty() or not (is_staircase or has_settled) { return none }
-  Stairs {
-    step,
-    runs: all.map(run => if run.rests_at(resting) { shortest_rest } else { run.size }),
-  }
+  Stairs { step, runs: all.map(run => if main_rest.has(run) { shortest_rest } else { run.size }) }
 }
 
 // Whether the readings repeat, in runs or in the cycles of a pattern.
@@ -118,9 +116,8 @@ fn part_resting_error(readings: [F64], steps: [F64], level: F64) -> F64 {
   var step = steps[nearest]
   if Stairs.of(readings) is some(stairs) and stairs.runs.size > 2 { step = max(step, stairs.step) }
 
-  rests_there = readings
-    .split_where(reading => reading != readings[nearest])
-    .any(run => is_quiet(run.size, readings.size))
+  rests_there = runs.of(readings)
+    .any(run => run.reading.re == readings[nearest] and is_rest(run, readings.size))
   if rests_there and error <= half_step * step { error } else { 0.0 }
 }
 
@@ -155,19 +152,19 @@ fn part_deviations(readings: [F64], steps: [F64]) -> List<F64> {
   most_repeats = max(1.0, F64(readings.size) / 8.0)
 
   all = runs.of(readings)
-  resting = resting_reading(all)
+  main_rest = MainRest.of(all)
   var rest_size = 0
   for k, run in all {
     invariant 0 <= rest_size <= all[..k].sum(one => one.size)
 
-    if run.rests_at(resting) { rest_size += run.size }
+    if main_rest.has(run) { rest_size += run.size }
   }
 
   var repeats = List<F64>()
   for k, run in all {
     invariant repeats.size == all[..k].sum(one => one.size)
 
-    has_settled = run.rests_at(resting) and is_settled(rest_size, readings.size)
+    has_settled = main_rest.has(run) and is_long_rest(rest_size, readings.size)
     count = if has_settled { 0.0 } else { min(F64(max(run.size, cycles)), most_repeats) }
     repeats.grow_by(run.size, count)
   }

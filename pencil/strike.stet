@@ -4,12 +4,12 @@ import ../numeric/complex { Complex, Scalar }
 import ../numeric/scale { mean }
 import ./offset { Offset }
 
-// Returns the index of the first sample that's farthest from the resting level, or 0 if there are
+// Returns the index of the first sample that's farthest from the baseline, or 0 if there are
 // none. The samples and their offset have been scaled to bring the largest near 1.
 pub fn find<T: Scalar>(scaled: [T], offset: Offset) -> Size {
   claim result < max(scaled.size, 1)
 
-  level = resting_level(scaled, offset)
+  level = level_of(scaled, offset)
   distances = scaled.map(x => (x.to_complex() - level).abs())
 
   // A float's rounding mustn't break a tie, or adding an amount to every sample could move the
@@ -20,7 +20,7 @@ pub fn find<T: Scalar>(scaled: [T], offset: Offset) -> Size {
     else farthest
 }
 
-fn resting_level<T: Scalar>(scaled: [T], offset: Offset) -> Complex {
+fn level_of<T: Scalar>(scaled: [T], offset: Offset) -> Complex {
   match offset {
     :absent => Complex(0.0)
     :known(level) => level

@@ -7,23 +7,18 @@ test "strays are put back, even side by side or at either end of the record" {
   var counts = copy clean
   counts[each(0, 1, 20, 71, 104, 105)] = 1.0
   counts[70] = -3.0
-  expect without_strays(counts) == clean
+  expect removed_from(counts) == clean
 }
 
 test "a signal's own counts aren't strays" {
   pulses = (ringing + zeros(20)).repeat(4)
   stairs = List.filled_by(403, n => F64(n / 20))
   for counts in [pulses, stairs, ringing + zeros(60) + [1.0, 3.0], zeros(0)] {
-    expect without_strays(counts) == counts
+    expect removed_from(counts) == counts
   }
 }
 
 test "no more than ten strays are put back" {
   counts = ringing + (zeros(20) + [1.0]).repeat(13)
-  expect without_strays(counts)[ringing.size..].count(count => count != 0.0) == 3
-}
-
-test "a signal rests at the reading of its many long runs, though another run is longer" {
-  counts = List.filled(30, 2.0) + (zeros(20) + [1.0]).repeat(3)
-  expect resting_reading(of(counts)) == Complex(0.0)
+  expect removed_from(counts)[ringing.size..].count(count => count != 0.0) == 3
 }
