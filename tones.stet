@@ -11,6 +11,7 @@ import ./numeric/complex { Scalar }
 import ./numeric/linear
 import ./numeric/scale { largest_part, mean, normalize, root_mean_square }
 import ./pencil/digits
+import ./pencil/given_level
 import ./pencil/leveling
 import ./pencil/limit
 import ./pencil/modes { Component, Fit, Mode }
@@ -470,7 +471,7 @@ fn Model.of<T: Scalar>(
   // overshoot it by up to a half.
   var components = copy fit.components
   if given is some(level) and options.noise is none {
-    height = 1.5 * rounding.resting_error(samples, level).ldexp(-exponent)
+    height = 1.5 * given_level.resting_error(samples, level).ldexp(-exponent)
     components.retain(one => not one.is_drift_under(height, samples.size))
   }
 

@@ -24,6 +24,13 @@ pub fn largest_part<T: Scalar>(values: [T]) -> F64 {
   largest
 }
 
+// The largest distance from 0.
+pub fn peak<T: Scalar>(samples: [T]) -> F64 {
+  var largest = 0.0
+  for x in samples { largest = max(largest, x.to_complex().abs()) }
+  largest
+}
+
 // Halfway between the least and the greatest, in each part. It's 0 for no values.
 pub fn midrange<T: Scalar>(values: [T]) -> T {
   first = values.first() else return T(0.0)

@@ -6,7 +6,7 @@
 // multiplies every pole by the same factor, and adds none.
 
 import ../numeric/complex { Complex, Scalar }
-import ../numeric/scale { normalize, tilted }
+import ../numeric/scale { normalize, peak, tilted }
 import ./hiss
 import ./noise { Clues }
 import ./offset { Offset }
@@ -82,7 +82,7 @@ fn leveling_tilt(sizes: [F64]) -> F64 {
 
   // One sample could be where a wave crosses zero, so an end is a tenth of them.
   end = span.size.ceil_div(10)
-  fall = rounding.peak(span.first_items(end)).ln() - rounding.peak(span.last_items(end)).ln()
+  fall = peak(span.first_items(end)).ln() - peak(span.last_items(end)).ln()
   if fall == 0.0 { return 0.0 }
 
   steepest = max_log_gain / F64(sizes.size)

@@ -11,7 +11,8 @@ import ./hankel { Hankel, row_count }
 import ./modes { Mode }
 import ./noise { Noise, Strengths }
 import ./offset { Offset }
-import ./rounding
+import ./patterns
+import ./stairs
 
 pub const default_limit = 64
 
@@ -154,7 +155,7 @@ fn fewest_needed<T: Scalar>(
   for count in first..min(signal.size, first + max_tries) {
     misses = misses_of(signal[..count], samples, offset)
     if worst_miss(misses, offset, steps) <= within_rounding
-        and rounding.has_repeats(samples, steps[0]) {
+        and (stairs.step_of(samples) is not none or patterns.has_cycles(samples, steps[0])) {
       return count
     }
 

@@ -1,14 +1,3 @@
-test "a signal that settles shows its step" {
-  level = noise_level<F64>([9.0, 3.0, 2.5, 2.0, 2.0, 2.0, 2.0, 2.0])
-  expect level.is_near(0.5 * (3.0 / 8.0 / F64(12)).sqrt(), 1e-15)
-}
-
-test "a constant, a square wave and a ramp show no rounding" {
-  expect noise_level(List.filled(each(0, 1, 64), 3.0)) == 0.0
-  expect noise_level(List.filled_by(64, n => F64(n / 8 % 2))) == 0.0
-  expect noise_level(List.filled_by(64, n => F64(n))) == 0.0
-}
-
 test "a complex sample's rounding combines that of its two parts, each with its own step" {
   samples = [Complex { re: 30.0, im: 400.0 }, Complex { re: 60.0, im: 800.0 }]
   found = deviations<Complex>(samples, [Complex { re: 3.0, im: 4.0 }, Complex { re: 0.0, im: 2.0 }])
