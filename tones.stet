@@ -18,6 +18,7 @@ import ./pencil/modes { Component, Fit, Mode }
 import ./pencil/offset { Offset }
 import ./pencil/poles { Found }
 import ./pencil/rounding
+import ./pencil/steps { Steps }
 import ./pencil/strays
 import ./pencil/strike
 
@@ -533,8 +534,10 @@ fn find_poles<T: Scalar>(
     2 * result.poles.size + offset.unknown_count() <= scaled.size
   }
 
-  if options.noise is some(deviation) {
-    return poles.find(scaled, :known(deviation.ldexp(-exponent)), options.max_poles, offset)
+  if options.noise is some(given) {
+    deviation = given.ldexp(-exponent)
+    steps = Steps.allowed_by(scaled, deviation)
+    return poles.find(scaled, :known(deviation), options.max_poles, offset, steps)
   }
 
   // Every sign of rounding is read from these, so that a stray count can mislead none of them.
@@ -542,7 +545,14 @@ fn find_poles<T: Scalar>(
   if digits.steps(strays.removed_from(samples)) is some(steps) {
     leveling.find(readings, steps.map(step => step.ldexp(-exponent)), options.max_poles, offset)
   } else {
-    poles.find(readings, :unknown(rounding.clues(readings, offset)), options.max_poles, offset)
+    steps = Steps.shown_by(readings)
+    poles.find(
+      readings,
+      :unknown(rounding.clues(readings, steps, offset)),
+      options.max_poles,
+      offset,
+      steps,
+    )
   }
 }
 

@@ -7,7 +7,6 @@ import ../numeric/complex { Complex, Scalar }
 import ../numeric/linear
 import ../numeric/scale { largest_part, root_mean_square }
 import ./hankel { Hankel }
-import ./noise { Noise }
 import ./offset { Offset }
 
 // In steps, as a root mean square. Any more takes enough noise to make the rounding white.
@@ -15,10 +14,6 @@ const most_scatter = 0.5
 
 // In steps. Noise that's so faint doesn't reach this far, so a tone must be missing.
 const farthest_miss = 2.5
-
-// In steps. Rounding's deviation is 0.29, so a given noise under this says that there's no such
-// step.
-const least_rounding = 0.25
 
 // It's infinite if the samples are all equal.
 pub fn least_change<T: Scalar>(samples: [T]) -> F64 {
@@ -31,20 +26,13 @@ pub fn least_change<T: Scalar>(samples: [T]) -> F64 {
   least
 }
 
-// Returns the step that the samples were read to, if they show one and the noise allows it.
-pub fn step_of<T: Scalar>(samples: [T], noise: Noise) -> F64? {
-  // A step that's been written to a few digits is a little off, so only small changes show it.
-  least = least_change(samples)
-  shown: F64? = if changes_are_whole(samples, least, under: 8.0) { least } else { none }
-  :known(deviation) = noise else return shown
-  if shown is not none and deviation >= least_rounding * least { return shown }
+// A step that was measured from written readings is a little off, so only small changes show it.
+pub fn fits_small_changes<T: Scalar>(samples: [T], step: F64) -> Bool {
+  changes_are_whole(samples, step, under: 8.0)
+}
 
-  // A periodic wave may never move by just one step, but the README says to give that as the noise.
-  if deviation > 0.0 and changes_are_whole(samples, deviation, under: F64.infinity()) {
-    deviation
-  } else {
-    none
-  }
+pub fn fits_all_changes<T: Scalar>(samples: [T], step: F64) -> Bool {
+  changes_are_whole(samples, step, under: F64.infinity())
 }
 
 // Whether each change of under this many steps is a whole number of them.

@@ -12,6 +12,7 @@ import ./noise { Clues }
 import ./offset { Offset }
 import ./poles { Found }
 import ./rounding
+import ./steps { Steps }
 
 // The logarithm of the most that a tilt multiplies a sample by. It leaves room to square them.
 const max_log_gain = 230.0
@@ -19,38 +20,33 @@ const max_log_gain = 230.0
 // Does what `poles.find` does, given the step that each sample was rounded to.
 pub fn find<T: Scalar>(
   samples: [T],
-  steps: [Complex],
+  digit_steps: [Complex],
   limit: Size,
   offset: Offset = :absent,
 ) -> Found {
-  require samples.size > offset.unknown_count(), steps.size == samples.size
+  require samples.size > offset.unknown_count(), digit_steps.size == samples.size
 
   claim if succeeds {
     2 * result.poles.size + offset.unknown_count() <= samples.size
   }
 
   // A noisy record is searched only once. Searching it tilted can take many times as long.
-  claim before poles.find(_, _, _, _) {
-    every poles.find(_, _, _, _) returned earlier { not earlier.is_noisy }
+  claim before poles.find(_, _, _, _, _) {
+    every poles.find(_, _, _, _, _) returned earlier { not earlier.is_noisy }
   }
 
-  deviations = rounding.deviations(samples, steps)
-  var clues = rounding.clues(samples, offset)
+  steps = Steps.shown_by(samples, digit_steps)
+  deviations = rounding.deviations(samples, digit_steps)
+  var clues = rounding.clues(samples, steps, offset)
   stair_level = clues.at_least
   clues.at_least = max(stair_level, rounding.white_level(deviations))
 
-  // A converter's counts are rounded twice: to the step that their stairs show, and then to digits.
-  var sizes = steps.map(step => max(step.re, step.im))
-  if edit clues.stair_steps is some(stair_steps) {
-    finest = sizes.filter(size => size > 0.0).min() else 0.0
-    for n in 0..sizes.size {
-      if sizes[n] == 0.0 { continue }
-      stair_steps[n] += sizes[n] - finest
-      sizes[n] = stair_steps[n]
-    }
-  }
+  first = poles.find(samples, :unknown(clues), limit, offset, steps)
 
-  first = poles.find(samples, :unknown(clues), limit, offset)
+  // A reading of 0 has no digits, so it doesn't show how coarse its end of the record is.
+  whole_steps = steps.of_each(samples.size)
+  sizes =
+    List.filled_by(samples.size, n => if digit_steps[n].is_zero() { 0.0 } else { whole_steps[n] })
   steps_tilt = leveling_tilt(sizes)
   if steps_tilt == 0.0 or first.is_noisy { return first }
 

@@ -23,17 +23,10 @@ const energy_error = 1e-12
 // A known level is a standard deviation.
 pub type Noise = known(F64) | unknown(Clues)
 
-pub spec fn Noise.suits(self, sample_count: Int) -> Bool {
-  if self is :unknown(clues) and clues.stair_steps is some(steps) { steps.size == sample_count }
-}
-
 // What the samples show of their own rounding.
 pub data Clues {
   // A standard deviation that the noise can't be under.
   at_least: F64 = 0.0,
-
-  // Each sample's step, if runs of equal readings show that there is one.
-  stair_steps: List<F64>? = none,
 
   // The signal fades or swells, so errors that are relative to it would too.
   is_uneven: Bool = false,

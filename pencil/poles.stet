@@ -13,6 +13,7 @@ import ./noise { Noise, Strengths }
 import ./offset { Offset }
 import ./patterns
 import ./stairs
+import ./steps { Steps }
 
 pub const default_limit = 64
 
@@ -50,9 +51,15 @@ pub data Found {
 
 // Returns the poles that stand above the noise. It looks for a few more than the limit, so that the
 // caller can tell whether the limit is passed.
-pub fn find<T: Scalar>(samples: [T], noise: Noise, limit: Size, offset: Offset = :absent) -> Found {
+pub fn find<T: Scalar>(
+  samples: [T],
+  noise: Noise,
+  limit: Size,
+  offset: Offset = :absent,
+  steps: Steps = Steps {},
+) -> Found {
   require samples.size > offset.unknown_count()
-  proved require noise.suits(samples.size)
+  proved require steps.suits(samples.size)
 
   claim if succeeds {
     2 * result.poles.size + offset.unknown_count() <= samples.size
@@ -77,13 +84,13 @@ pub fn find<T: Scalar>(samples: [T], noise: Noise, limit: Size, offset: Offset =
     values = strongest.map(one => one.value)
     strengths = Strengths { sample_count, values, energy: hankel.energy, largest_sample }
     count = strengths.count_poles(noise)
-    needed = fewest_needed(strongest[..count], samples, offset, noise)
+    needed = fewest_needed(strongest[..count], samples, offset, steps)
 
     // Once the values are down to the rounding's own, a deeper search would only find more such.
     is_enough =
       needed <= block - margin and (needed < count or not strengths.could_hide_poles(noise, depth))
     if is_enough or block >= depth {
-      return solve(samples, offset, strongest, strengths, noise, needed)
+      return solve(samples, offset, steps, strongest, strengths, noise, needed)
     }
 
     block = min(depth, 3 * block)
@@ -94,6 +101,7 @@ pub fn find<T: Scalar>(samples: [T], noise: Noise, limit: Size, offset: Offset =
 fn solve<T: Scalar>(
   samples: [T],
   offset: Offset,
+  steps: Steps,
   strongest: [Singular<T>],
   strengths: Strengths,
   noise: Noise,
@@ -102,7 +110,7 @@ fn solve<T: Scalar>(
   require needed <= min(strongest.size, strengths.sample_count / 2)
   require strongest.size == strengths.values.size
   require samples.size == strengths.sample_count + offset.unknown_count()
-  proved require are_alike(strongest), noise.suits(samples.size)
+  proved require are_alike(strongest), steps.suits(samples.size)
 
   claim if succeeds {
     2 * result.poles.size + offset.unknown_count() <= samples.size
@@ -111,7 +119,7 @@ fn solve<T: Scalar>(
   usable = strongest.first_items(strengths.sample_count / 2)
   count = strengths.count_poles(noise)
   var kept = needed
-  if kept == count and noise is :unknown(clues) and clues.stair_steps is some(steps) {
+  if kept == count and noise is :unknown(_) and steps.fixed is not none {
     kept = with_short_tone(usable, count, samples, offset, steps)
   }
 
@@ -137,34 +145,32 @@ fn fewest_needed<T: Scalar>(
   signal: [Singular<T>],
   samples: [T],
   offset: Offset,
-  noise: Noise,
+  steps: Steps,
 ) -> Size {
   require samples.size > offset.unknown_count()
-  proved require are_columns_for(signal, samples.size, offset), noise.suits(samples.size)
+  proved require are_columns_for(signal, samples.size, offset), steps.suits(samples.size)
 
   claim if succeeds { result <= signal.size }
 
-  fixed_step = grid.step_of(samples, noise)
-  sample_steps = match noise {
-    :unknown(clues) => clues.stair_steps
-    :known(_) => fixed_step.map(step => List.filled(samples.size, step))
-  }
-
-  steps = sample_steps else return signal.size
-  first = max(1, count_beyond_rounding(signal, steps))
+  fixed = steps.fixed else return signal.size
+  step_sizes = steps.of_each(samples.size)
+  is_on_grid = grid.fits_small_changes(samples, fixed)
+  first = max(1, count_beyond_rounding(signal, step_sizes))
   for count in first..min(signal.size, first + max_tries) {
     misses = misses_of(signal[..count], samples, offset)
-    if worst_miss(misses, offset, steps) <= within_rounding
-        and (stairs.step_of(samples) is not none or patterns.has_cycles(samples, steps[0])) {
+    if worst_miss(misses, offset, step_sizes) <= within_rounding and has_repeats(samples, fixed) {
       return count
     }
 
-    if fixed_step is some(step) and grid.explains(signal[count].vector, misses, step, offset) {
-      return count
-    }
+    if is_on_grid and grid.explains(signal[count].vector, misses, fixed, offset) { return count }
   }
 
   signal.size
+}
+
+// Whether the readings repeat, in runs or in the cycles of a pattern.
+fn has_repeats<T: Scalar>(samples: [T], step: F64) -> Bool {
+  stairs.step_of(samples) is not none or patterns.has_cycles(samples, step)
 }
 
 // Long runs raise the noise's level for the whole record, which can hide a short tone elsewhere in
@@ -175,20 +181,23 @@ fn with_short_tone<T: Scalar>(
   count: Size,
   samples: [T],
   offset: Offset,
-  steps: [F64],
+  steps: Steps,
 ) -> Size {
-  require count <= usable.size, steps.size == samples.size
-  proved require are_alike(usable)
+  require count <= usable.size
+  proved require are_alike(usable), steps.suits(samples.size)
 
   claim if succeeds { count <= result <= usable.size }
 
-  coarsest = List.filled(steps.size, scale.largest_part(steps))
+  step_sizes = steps.of_each(samples.size)
+  coarsest = List.filled(samples.size, scale.largest_part(step_sizes))
   if worst_miss(misses_of(usable[..count], samples, offset), offset, coarsest) <= 2.0 {
     return count
   }
 
   for more in count + 1..=min(count + 2, usable.size) {
-    if worst_miss(misses_of(usable[..more], samples, offset), offset, steps) <= 1.0 { return more }
+    if worst_miss(misses_of(usable[..more], samples, offset), offset, step_sizes) <= 1.0 {
+      return more
+    }
   }
 
   count
@@ -196,8 +205,8 @@ fn with_short_tone<T: Scalar>(
 
 // Counts the first singular values that are more than errors of a whole step in every sample could
 // make. Only the errors under a value's vector add to it, so that's far less for a short tone.
-fn count_beyond_rounding<T: Scalar>(signal: [Singular<T>], steps: [F64]) -> Size {
-  step = scale.largest_part(steps)
+fn count_beyond_rounding<T: Scalar>(signal: [Singular<T>], step_sizes: [F64]) -> Size {
+  step = scale.largest_part(step_sizes)
   signal.find_where(one => {
     one.value <= step * math.sum_of(one.vector, x => x.to_complex().abs()).powi(2)
   }) else signal.size
@@ -212,23 +221,23 @@ fn misses_of<T: Scalar>(signal: [Singular<T>], samples: [T], offset: Offset) -> 
 }
 
 // Returns the most steps by which a reading is missed.
-fn worst_miss<T: Scalar>(misses: [T], offset: Offset, steps: [F64]) -> F64 {
-  require steps.size == misses.size
+fn worst_miss<T: Scalar>(misses: [T], offset: Offset, step_sizes: [F64]) -> F64 {
+  require step_sizes.size == misses.size
 
-  worst = most_steps_from(T(0.0), misses, steps)
+  worst = most_steps_from(T(0.0), misses, step_sizes)
 
   // A long rest pulls the fitted level toward one reading, so another level may match them better.
   if offset is :unknown(_) {
-    min(worst, most_steps_from(midrange(misses), misses, steps))
+    min(worst, most_steps_from(midrange(misses), misses, step_sizes))
   } else {
     worst
   }
 }
 
-fn most_steps_from<T: Scalar>(center: T, values: [T], steps: [F64]) -> F64 {
-  require steps.size == values.size
+fn most_steps_from<T: Scalar>(center: T, values: [T], step_sizes: [F64]) -> F64 {
+  require step_sizes.size == values.size
 
-  scale.largest_part(List.filled_by(steps.size, n => (values[n] - center) / steps[n]))
+  scale.largest_part(List.filled_by(step_sizes.size, n => (values[n] - center) / step_sizes[n]))
 }
 
 // Whether the last value is the weaker half of a real oscillation. If the noise's level fell

@@ -33,6 +33,7 @@ test "a low limit hides no poles from the search" {
 test "white noise has no poles" {
   size = each(1, 2, 3, 4, 5, 8, 9, 20, 41)
   var rng = random.new(each(0..10))
-  expect find(List.filled_by(size, _ => rng.normal()), each(unknown, Noise.known(1.0)), 64).poles
-    .is_empty()
+  samples = List.filled_by(size, _ => rng.normal())
+  expect find(samples, unknown, 64).poles.is_empty()
+  expect find(samples, :known(1.0), 64, steps: Steps.allowed_by(samples, 1.0)).poles.is_empty()
 }

@@ -9,17 +9,14 @@ import ./patterns
 import ./rest { MainRest, is_long_rest }
 import ./runs
 import ./stairs
+import ./steps { Steps }
 
-pub fn clues<T: Scalar>(samples: [T], offset: Offset) -> Clues {
-  claim if result.stair_steps is some(steps) { steps.size == samples.size }
-
+pub fn clues<T: Scalar>(samples: [T], steps: Steps, offset: Offset) -> Clues {
   quarter = samples.size.ceil_div(4)
   quieter_end =
     min(height(samples.first_items(quarter), offset), height(samples.last_items(quarter), offset))
-  step = stairs.step_of(samples)
   Clues {
-    at_least: if step is some(size) { stairs.white_deviation(samples, size) } else { 0.0 },
-    stair_steps: step.map(size => List.filled(samples.size, size)),
+    at_least: if steps.fixed is some(step) { stairs.white_deviation(samples, step) } else { 0.0 },
     is_uneven: height(samples, offset) > 8.0 * quieter_end,
   }
 }
