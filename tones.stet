@@ -12,7 +12,6 @@ import ./numeric/linear
 import ./numeric/scale { largest_part, mean, normalize, root_mean_square }
 import ./pencil/digits
 import ./pencil/given_level
-import ./pencil/leveling
 import ./pencil/limit
 import ./pencil/modes { Component, Fit, Mode }
 import ./pencil/offset { Offset }
@@ -21,6 +20,7 @@ import ./pencil/rounding
 import ./pencil/steps { Steps }
 import ./pencil/strays
 import ./pencil/strike
+import ./pencil/tilting
 
 pub type Complex = complex.Complex
 
@@ -543,7 +543,7 @@ fn find_poles<T: Scalar>(
   // Every sign of rounding is read from these, so that a stray count can mislead none of them.
   readings = strays.removed_from(scaled)
   if digits.steps(strays.removed_from(samples)) is some(steps) {
-    leveling.find(readings, steps.map(step => step.ldexp(-exponent)), options.max_poles, offset)
+    tilting.find(readings, steps.map(step => step.ldexp(-exponent)), options.max_poles, offset)
   } else {
     steps = Steps.shown_by(readings)
     poles.find(

@@ -71,9 +71,9 @@ fn Places.of(number: F64) -> Places? {
 fn length(digits: Int) -> Int {
   claim result == digit_count(digits)
 
-  var count = 0, rest = digits
-  while rest > 0 {
-    rest /= 10
+  var count = 0, left = digits
+  while left > 0 {
+    left /= 10
     count += 1
   }
 

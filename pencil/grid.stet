@@ -48,7 +48,7 @@ fn changes_are_whole<T: Scalar>(samples: [T], step: F64, under: F64) -> Bool {
 // Whether rounding the tones found so far would make most of their misses along a singular vector.
 pub fn explains<T: Scalar>(vector: [T], misses: [T], step: F64, offset: Offset) -> Bool {
   require misses.size > offset.unknown_count()
-  require vector.size == hankel.row_count(misses.size, offset)
+  require vector.size == hankel.vector_size(misses.size, offset)
 
   in_steps = misses.map(miss => miss / step)
   scatter = root_mean_square(in_steps) / (if T.is_real() { 1.0 } else { F64(2).sqrt() })

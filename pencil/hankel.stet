@@ -33,7 +33,8 @@ pub type Hankel<T: Scalar> {
   claim 0 < @columns - @offset_basis.size <= @rows and @rows + @columns - 1 <= @spectrum.size
   claim @spectrum.size == @fourier.size()
 
-pub fn row_count(sample_count: Size, offset: Offset) -> Int {
+// The size of each column of a record's matrix, and so of each of its singular vectors.
+pub fn vector_size(sample_count: Size, offset: Offset) -> Int {
   (sample_count - offset.unknown_count()) / 2 + 1
 }
 
@@ -41,7 +42,7 @@ pub fn Hankel.new(samples: [T], offset: Offset = :absent) -> Hankel<T> {
   require samples.size > offset.unknown_count()
 
   claim result.value_count() == (samples.size - offset.unknown_count() + 1) / 2
-  claim result.rows == row_count(samples.size, offset)
+  claim result.rows == vector_size(samples.size, offset)
     and result.rows + result.columns == samples.size + 1
 
   // Most of an unknown offset goes here too, or a large one would swamp the sums with its rounding.
@@ -78,7 +79,7 @@ pub fn Hankel.new(samples: [T], offset: Offset = :absent) -> Hankel<T> {
 pub fn Hankel.value_count(self) -> Size { @columns - @offset_basis.size }
 
 // Returns the largest singular values, by subspace iteration. Those that stand out are accurate,
-// and the rest may be a little low. If all are asked for, all are accurate.
+// and the others may be a little low. If all are asked for, all are accurate.
 pub fn Hankel.strongest(self, count: Size) -> List<Singular<T>> {
   require count <= @value_count()
 
@@ -129,9 +130,9 @@ fn Hankel.without_offset(self, take row: List<T>) -> List<T> {
 
   claim result.size == @columns
 
-  var rest = row
-  _ = linear.project_out(edit rest, @offset_basis)
-  rest
+  var remainder = row
+  _ = linear.project_out(edit remainder, @offset_basis)
+  remainder
 }
 
 fn Hankel.multiply(self, edit block: [List<T>]) {

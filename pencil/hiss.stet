@@ -18,10 +18,13 @@ pub fn at_end<T: Scalar>(samples: [T], rounding_deviations: [F64]) -> F64 {
   var least = F64.infinity()
   for size in stretches {
     errors = prediction_errors(samples.last_items(size))
-    level = root_mean_square(errors)
-    if level >= least / 2.0 { continue }
-    if level <= 3.0 * root_mean_square(rounding_deviations.last_items(errors.size)) { return 0.0 }
-    least = level
+    deviation = root_mean_square(errors)
+    if deviation >= least / 2.0 { continue }
+    if deviation <= 3.0 * root_mean_square(rounding_deviations.last_items(errors.size)) {
+      return 0.0
+    }
+
+    least = deviation
   }
 
   least

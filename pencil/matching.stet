@@ -6,7 +6,7 @@ import ../numeric/complex { Scalar }
 import ../numeric/linear { Singular }
 import ../numeric/scale { largest_part, midrange }
 import ./grid
-import ./hankel { row_count }
+import ./hankel { vector_size }
 import ./modes
 import ./offset { Offset }
 import ./patterns
@@ -55,8 +55,8 @@ fn has_repeats<T: Scalar>(samples: [T], step: F64) -> Bool {
   stairs.step_of(samples) is not none or patterns.has_cycles(samples, step)
 }
 
-// Long runs raise the noise's level for the whole record, which can hide a short tone elsewhere in
-// it. So this adds the next tone's poles to the count, if the readings are missed by over two of
+// Long runs raise the noise's ceiling for the whole record, which can hide a short tone elsewhere
+// in it. So this adds the next tone's poles to the count, if the readings are missed by over two of
 // their coarsest steps without it, and by no more than one step with it.
 pub fn with_short_tone<T: Scalar>(
   usable: [Singular<T>],
@@ -128,5 +128,5 @@ spec fn are_columns_for<T: Scalar>(
   sample_count: Size,
   offset: Offset,
 ) -> Bool {
-  every one in signal { 0 < one.vector.size == row_count(sample_count, offset) }
+  every one in signal { 0 < one.vector.size == vector_size(sample_count, offset) }
 }

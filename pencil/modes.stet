@@ -281,11 +281,11 @@ pub fn fit<T: Scalar>(modes: [Mode], samples: [T], tilt: F64, offset: Offset = :
 pub fn unexplained<T: Scalar>(modes: [Mode], samples: [T], offset: Offset) -> List<T> {
   claim result.size == samples.size
 
-  var rest = copy samples
+  var remainder = copy samples
   for one in fit(modes, samples, 0.0, offset).components {
-    peak = Complex.polar((one.log_amplitude + one.mode.log_peak(rest.size)).exp(), one.phase)
-    linear.add_multiple(edit rest, T(-1.0), one.mode.samples<T>(peak, rest.size))
+    peak = Complex.polar((one.log_amplitude + one.mode.log_peak(remainder.size)).exp(), one.phase)
+    linear.add_multiple(edit remainder, T(-1.0), one.mode.samples<T>(peak, remainder.size))
   }
 
-  offset.removed_from(rest)
+  offset.removed_from(remainder)
 }

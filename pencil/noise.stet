@@ -20,7 +20,7 @@ const tilted_drop = 5.0
 // A bound on the relative error of a sum of squares.
 const energy_error = 1e-12
 
-// A known level is a standard deviation.
+// Known noise is given as its standard deviation.
 pub type Noise = known(F64) | unknown(Clues)
 
 // What the samples show of their own rounding.
@@ -96,13 +96,13 @@ fn Strengths.is_on_slope(self, index: Size, clues: Clues) -> Bool {
   require index < @values.size
 
   value = @values[index]
-  (next, beyond) = (@level_at(index + 1), @level_at(index + 3))
+  (next, beyond) = (@floored_value(index + 1), @floored_value(index + 3))
   if clues.is_tilted { return value / next < tilted_drop * next / beyond }
   clues.is_uneven and value < faint_below * @values[0] and value / next < faint_drop * next / beyond
 }
 
 // The slope is taken as flat past the last value, and under the rounding floor.
-fn Strengths.level_at(self, index: Size) -> F64 {
+fn Strengths.floored_value(self, index: Size) -> F64 {
   max(@values.get(index) else @smallest(), @rounding_floor())
 }
 

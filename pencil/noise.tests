@@ -20,7 +20,7 @@ test "rounding errors and zeros aren't poles" {
   expect count(8, [0.0, 0.0, 0.0, 0.0], each(unknown, Noise.known(0.0))) == 0
 }
 
-test "a known noise level decides, and lets every sample be used" {
+test "a known noise decides, and lets every sample be used" {
   expect count(4, [5.0, 3.0]) == 0
   expect count(4, [5.0, 3.0], :known(0.0)) == 2
   expect count(4, [5.0, 3.0], :known(0.7)) == 1

@@ -38,9 +38,9 @@ pub fn Offset.removed_from<T: Scalar>(self, samples: [T]) -> List<T> {
 
   if self is :known(level) { return samples.map(x => x - T.from_complex(level)) }
 
-  var rest = copy samples
-  _ = linear.project_out(edit rest, @basis<T>(samples.size))
-  rest
+  var remainder = copy samples
+  _ = linear.project_out(edit remainder, @basis<T>(samples.size))
+  remainder
 }
 
 // Multiplies sample n by exp(tilt * n), and returns the offset that's left in them too. A known one

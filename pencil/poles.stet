@@ -130,7 +130,7 @@ fn solve<T: Scalar>(
   Found { poles, clearance, is_noisy }
 }
 
-// Whether the last value is the weaker half of a real oscillation. If the noise's level fell
+// Whether the last value is the weaker half of a real oscillation. If the noise's ceiling fell
 // between the halves, the stronger would come out alone, as a plain exponential that isn't there.
 fn ends_with_mirror<T: Scalar>(signal: [Singular<T>], samples: [T], offset: Offset) -> Bool {
   require signal.size >= 2

@@ -76,7 +76,7 @@ fn part_deviations(readings: [F64], steps: [F64]) -> List<F64> {
 
 // Returns the standard deviation of white noise that would reach as high as errors of these sizes.
 // Each shifted copy spans half of the record, so the worst half decides.
-pub fn white_level(sizes: [F64]) -> F64 {
+pub fn white_deviation(sizes: [F64]) -> F64 {
   require sizes.size > 0
 
   half = sizes.size / 2 + 1

@@ -25,7 +25,7 @@ test "if both searches find the same poles, the one that shows them more clearly
   quiet = search(0.0, 0, hum: 0.0)
   expect quiet.poles.size == 1 and quiet.tilt > 0.0
 
-  // The loud end's rounding is brief, and the tilt raises a longer stretch of noise to its level.
+  // The loud end's rounding is brief, and the tilt raises a longer stretch of noise to its height.
   noisy = search(0.0001, 0, hum: 0.0, rate: 0.5)
   expect noisy.poles.size == 1 and noisy.tilt == 0.0 and not noisy.is_noisy
 }
@@ -37,5 +37,5 @@ test "noise at the quiet end lessens the tilt" {
 }
 
 test "one fine step, where a wave crosses zero, doesn't tilt the record" {
-  expect leveling_tilt(List.filled(39, 0.01) + [1e-9]) == 0.0
+  expect evening_tilt(List.filled(39, 0.01) + [1e-9]) == 0.0
 }

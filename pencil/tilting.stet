@@ -2,7 +2,7 @@
 //
 // The loud end of such a record has the coarsest rounding, and no pole is counted that doesn't
 // stand above it. That alone would lose a faint tone that the quiet end shows plainly. So the
-// record is searched again, tilted by an exponential that levels the two ends' errors. Tilting
+// record is searched again, tilted by an exponential that evens out the two ends' errors. Tilting
 // multiplies every pole by the same factor, and adds none.
 
 import ../numeric/complex { Complex, Scalar }
@@ -38,8 +38,8 @@ pub fn find<T: Scalar>(
   steps = Steps.shown_by(samples, digit_steps)
   deviations = rounding.deviations(samples, digit_steps)
   var clues = rounding.clues(samples, steps, offset)
-  stair_level = clues.at_least
-  clues.at_least = max(stair_level, rounding.white_level(deviations))
+  stair_deviation = clues.at_least
+  clues.at_least = max(stair_deviation, rounding.white_deviation(deviations))
 
   first = poles.find(samples, :unknown(clues), limit, offset, steps)
 
@@ -47,31 +47,31 @@ pub fn find<T: Scalar>(
   whole_steps = steps.of_each(samples.size)
   sizes =
     List.filled_by(samples.size, n => if digit_steps[n].is_zero() { 0.0 } else { whole_steps[n] })
-  steps_tilt = leveling_tilt(sizes)
+  steps_tilt = evening_tilt(sizes)
   if steps_tilt == 0.0 or first.is_noisy { return first }
 
   // The tilt blows up any noise at the quiet end, so that counts as a step of the same deviation.
-  noise_level = if steps_tilt > 0.0 {
+  noise_deviation = if steps_tilt > 0.0 {
     hiss.at_end(samples, deviations)
   } else {
     hiss.at_end(samples.reversed(), deviations.reversed())
   }
 
-  tilt = leveling_tilt(sizes.map(size => max(size, F64(12).sqrt() * noise_level)))
+  tilt = evening_tilt(sizes.map(size => max(size, F64(12).sqrt() * noise_deviation)))
   if tilt == 0.0 { return first }
 
   (tilted_samples, tilted_offset) = offset.tilt_with(samples, tilt)
-  (leveled, exponent) = normalize(tilted_samples)
-  errors = deviations.map(deviation => max(deviation, max(stair_level, noise_level)))
-  at_least = rounding.white_level(tilted(errors, tilt)).ldexp(-exponent)
-  second = poles.find(leveled, :unknown(Clues { at_least, is_tilted: true }), limit, tilted_offset)
+  (evened, exponent) = normalize(tilted_samples)
+  errors = deviations.map(deviation => max(deviation, max(stair_deviation, noise_deviation)))
+  at_least = rounding.white_deviation(tilted(errors, tilt)).ldexp(-exponent)
+  second = poles.find(evened, :unknown(Clues { at_least, is_tilted: true }), limit, tilted_offset)
 
   if (second.poles.size, second.clearance) <= (first.poles.size, first.clearance) { return first }
   Found { ..second, poles: second.poles.map(pole => pole * (-tilt).exp()), tilt }
 }
 
 // Returns the growth in each sample that makes the steps' sizes at the two ends alike.
-fn leveling_tilt(sizes: [F64]) -> F64 {
+fn evening_tilt(sizes: [F64]) -> F64 {
   start = sizes.find_where(size => size > 0.0) else return 0.0
   last = sizes.find_last_where(size => size > 0.0) else return 0.0
   span = sizes[start..last + 1]
