@@ -62,3 +62,13 @@ pub fn Steps.of_each(self, sample_count: Size) -> List<F64> {
   finest = written.filter(step => step > 0.0).min() else 0.0
   written.map(step => if step == 0.0 { fixed } else { fixed + (step - finest) })
 }
+
+// The same, but 0 for a reading that has no digits. That's one of 0, which doesn't show how
+// coarsely its part of the record was written.
+pub fn Steps.of_written(self, sample_count: Size) -> List<F64> {
+  proved require @suits(sample_count)
+
+  digits = @digits else return List.filled(sample_count, 0.0)
+  whole = @of_each(sample_count)
+  List.filled_by(sample_count, n => if digits[n].is_zero() { 0.0 } else { whole[n] })
+}

@@ -15,4 +15,5 @@ test "a reading's whole step is the fixed one, and as much more as its last digi
   expect Steps { fixed: 4.0 }.of_each(3) == [4.0, 4.0, 4.0]
   expect Steps { digits }.of_each(3) == [10.0, 1.0, 0.0]
   expect Steps { fixed: 4.0, digits }.of_each(3) == [13.0, 4.0, 4.0]
+  expect Steps { fixed: 4.0, digits }.of_written(3) == [13.0, 4.0, 0.0]
 }

@@ -17,7 +17,7 @@ import ./steps { Steps }
 // The logarithm of the most that a tilt multiplies a sample by. It leaves room to square them.
 const max_log_gain = 230.0
 
-// Does what `poles.find` does, given the step that each sample was rounded to.
+// Does what `poles.find` does, given what the last digit of each sample's parts is worth.
 pub fn find<T: Scalar>(
   samples: [T],
   digit_steps: [Complex],
@@ -37,50 +37,91 @@ pub fn find<T: Scalar>(
 
   steps = Steps.shown_by(samples, digit_steps)
   deviations = rounding.deviations(samples, digit_steps)
-  var clues = rounding.clues(samples, steps, offset)
-  stair_deviation = clues.at_least
-  clues.at_least = max(stair_deviation, rounding.white_deviation(deviations))
+  of_stairs = rounding.clues(samples, steps, offset)
+  clues = Clues {
+    ..of_stairs,
+    at_least: max(of_stairs.at_least, rounding.white_deviation(deviations)),
+  }
 
-  first = poles.find(samples, :unknown(clues), limit, offset, steps)
+  plain = poles.find(samples, :unknown(clues), limit, offset, steps)
+  if plain.is_noisy { return plain }
 
-  // A reading of 0 has no digits, so it doesn't show how coarse its end of the record is.
-  whole_steps = steps.of_each(samples.size)
-  sizes =
-    List.filled_by(samples.size, n => if digit_steps[n].is_zero() { 0.0 } else { whole_steps[n] })
-  steps_tilt = evening_tilt(sizes)
-  if steps_tilt == 0.0 or first.is_noisy { return first }
+  tilt = Tilt.of(samples, steps.of_written(samples.size), deviations) else return plain
+  errors = deviations.map(deviation => max(deviation, max(of_stairs.at_least, tilt.noise)))
+  second = find_tilted(samples, errors, tilt.growth, limit, offset)
+  if is_as_good(plain, second) { plain } else { second }
+}
 
-  // The tilt blows up any noise at the quiet end, so that counts as a step of the same deviation.
-  noise_deviation = if steps_tilt > 0.0 {
+// Searches the samples times exp(growth * n), given the standard deviation of each one's error.
+fn find_tilted<T: Scalar>(
+  samples: [T],
+  errors: [F64],
+  growth: F64,
+  limit: Size,
+  offset: Offset,
+) -> Found {
+  require samples.size > offset.unknown_count(), errors.size == samples.size
+
+  claim if succeeds {
+    2 * result.poles.size + offset.unknown_count() <= samples.size
+  }
+
+  (tilted_samples, tilted_offset) = offset.tilt_with(samples, growth)
+  (scaled, exponent) = normalize(tilted_samples)
+  at_least = rounding.white_deviation(tilted(errors, growth)).ldexp(-exponent)
+  found = poles.find(scaled, :unknown(Clues { at_least, is_tilted: true }), limit, tilted_offset)
+  Found { ..found, poles: found.poles.map(pole => pole * (-growth).exp()), tilt: growth }
+}
+
+// Each search counts only the poles that stand above its errors, so one that finds more has seen a
+// tone that the other missed. If they find as many, the poles that stand clearer are more exact.
+fn is_as_good(found: Found, other: Found) -> Bool {
+  if found.poles.size != other.poles.size { return found.poles.size > other.poles.size }
+  found.clearance >= other.clearance
+}
+
+data Tilt {
+  // Sample n is multiplied by exp(growth * n).
+  growth: F64,
+
+  // The standard deviation of the noise at the quiet end, or 0 if its rounding accounts for that.
+  noise: F64,
+}
+
+// It's none if the errors at the record's two ends are already alike. The steps and the deviations
+// are those of each sample's rounding.
+fn Tilt.of<T: Scalar>(samples: [T], step_sizes: [F64], deviations: [F64]) -> Tilt? {
+  noise = if (try Ends.of(step_sizes)).is_last_quieter() {
     hiss.at_end(samples, deviations)
   } else {
     hiss.at_end(samples.reversed(), deviations.reversed())
   }
 
-  tilt = evening_tilt(sizes.map(size => max(size, F64(12).sqrt() * noise_deviation)))
-  if tilt == 0.0 { return first }
-
-  (tilted_samples, tilted_offset) = offset.tilt_with(samples, tilt)
-  (evened, exponent) = normalize(tilted_samples)
-  errors = deviations.map(deviation => max(deviation, max(stair_deviation, noise_deviation)))
-  at_least = rounding.white_deviation(tilted(errors, tilt)).ldexp(-exponent)
-  second = poles.find(evened, :unknown(Clues { at_least, is_tilted: true }), limit, tilted_offset)
-
-  if (second.poles.size, second.clearance) <= (first.poles.size, first.clearance) { return first }
-  Found { ..second, poles: second.poles.map(pole => pole * (-tilt).exp()), tilt }
+  // The tilt blows up any noise at the quiet end, so that counts as a step of the same deviation.
+  ends = try Ends.of(step_sizes.map(size => max(size, F64(12).sqrt() * noise)))
+  steepest = max_log_gain / F64(samples.size)
+  Tilt { growth: (ends.log_ratio / F64(ends.distance)).clamp(-steepest, steepest), noise }
 }
 
-// Returns the growth in each sample that makes the steps' sizes at the two ends alike.
-fn evening_tilt(sizes: [F64]) -> F64 {
-  start = sizes.find_where(size => size > 0.0) else return 0.0
-  last = sizes.find_last_where(size => size > 0.0) else return 0.0
-  span = sizes[start..last + 1]
+// How the steps at a record's two ends compare.
+data Ends {
+  // The logarithm of the first end's step over the last one's.
+  log_ratio: F64,
+
+  // In samples.
+  distance: Size,
+}
+
+// It's none if they're alike. Sizes of 0 at either end are passed over.
+fn Ends.of(step_sizes: [F64]) -> Ends? {
+  start = try step_sizes.find_where(size => size > 0.0)
+  last = try step_sizes.find_last_where(size => size > 0.0)
+  span = step_sizes[start..last + 1]
 
   // One sample could be where a wave crosses zero, so an end is a tenth of them.
   end = span.size.ceil_div(10)
-  fall = peak(span.first_items(end)).ln() - peak(span.last_items(end)).ln()
-  if fall == 0.0 { return 0.0 }
-
-  steepest = max_log_gain / F64(sizes.size)
-  (fall / F64(span.size - end)).clamp(-steepest, steepest)
+  log_ratio = peak(span.first_items(end)).ln() - peak(span.last_items(end)).ln()
+  if log_ratio == 0.0 { none } else { Ends { log_ratio, distance: span.size - end } }
 }
+
+fn Ends.is_last_quieter(self) -> Bool { @log_ratio > 0.0 }

@@ -37,5 +37,5 @@ test "noise at the quiet end lessens the tilt" {
 }
 
 test "one fine step, where a wave crosses zero, doesn't tilt the record" {
-  expect evening_tilt(List.filled(39, 0.01) + [1e-9]) == 0.0
+  expect Ends.of(List.filled(39, 0.01) + [1e-9]) is none
 }
