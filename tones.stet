@@ -3,6 +3,9 @@
 
 pub module
 
+// This file has the public calls and their claims, and these do the work.
+part analysis/request, analysis/model, analysis/units
+
 // This covers every module of the package, and the library code that they call.
 must not panic
 
@@ -69,14 +72,6 @@ fn Baseline.given_level(self) -> Complex? {
     :given(level) => Complex { re: level, im: 0.0 }
     :given_complex(level) => level
   }
-}
-
-// The baseline in samples that have been divided by 2^exponent.
-fn Baseline.offset(self, exponent: Int) -> Offset {
-  require -1100 <= exponent <= 1100
-
-  if self is :estimated { return :unknown(0.0) }
-  if @given_level() is some(level) { :known(level.ldexp(-exponent)) } else { :absent }
 }
 
 pub data Options {
@@ -299,312 +294,6 @@ pub proof fn starting_is_cutting_complex_samples(
   }
 }
 
-fn analyze_any<T: Scalar>(samples: [T], interval: F64, options: Options) -> Analysis fails Problem {
-  // The held-back samples have no say in the start, the baseline or the tones.
-  claim if succeeds {
-    result.start == find_start(samples[..fitted_end(samples.size, options)], options)
-  }
-
-  claim if succeeds {
-    identical(
-      Model { baseline: result.baseline, tones: result.tones, has_more: result.has_more },
-      find_model(samples[result.start..fitted_end(samples.size, options)], interval, options),
-    )
-  }
-
-  if not (interval.is_finite() and interval > 0.0) { fail :bad_interval }
-  if options.noise is some(noise) and not (noise.is_finite() and noise >= 0.0) { fail :bad_noise }
-  if options.baseline.given_level() is some(level) and not is_valid_level<T>(level) {
-    fail :bad_baseline
-  }
-
-  if samples.find_where(x => not x.to_complex().is_finite()) is some(i) { fail :bad_sample(i) }
-
-  held_back = options.held_back else samples.size.ceil_div(10)
-  if held_back > samples.size { fail :too_many_held_back }
-
-  // A held-back sample that could move the start would have a say in the tones.
-  start = find_start(samples[..samples.size - held_back], options)
-  Analysis { ..fit_and_check(samples[start..], held_back, interval, options), start }
-}
-
-fn find_start<T: Scalar>(samples: [T], options: Options) -> Size {
-  if not options.start_at_strike { return 0 }
-
-  // A distance or a sum could overflow at the samples' own scale.
-  (scaled, exponent) = normalize_with(samples, options.baseline)
-  strike.find(scaled, options.baseline.offset(exponent))
-}
-
-fn fit_and_check<T: Scalar>(
-  samples: [T],
-  held_back: Size,
-  interval: F64,
-  options: Options,
-) -> Analysis fails Problem {
-  require held_back <= samples.size
-
-  fitted = samples.size - held_back
-  model = find_model(samples[..fitted], interval, options)
-  Model { baseline, tones, has_more } = model
-  check = Check {
-    held_back,
-    error: model.error(samples, interval, from: fitted),
-    signal: root_mean_square(
-      samples[fitted..].map(x => x - T.from_complex(baseline else Complex(0.0)))
-    ),
-  }
-
-  fit_error = model.error(samples[..fitted], interval)
-  Analysis { tones, baseline, has_more, fit_error, check: if held_back > 0 { check } else { none } }
-}
-
-fn is_valid_level<T: Scalar>(level: Complex) -> Bool {
-  level.is_finite() and (level.im == 0.0 or not T.is_real())
-}
-
-// What the fitted samples decide.
-data Model { baseline: Complex?, tones: List<Tone> = [], has_more: Bool = false }
-
-// With no tones, an estimated baseline is the samples' mean.
-fn Model.empty<T: Scalar>(samples: [T], baseline: Baseline) -> Model fails Problem {
-  if baseline is not :estimated or samples.is_empty() {
-    return Model { baseline: baseline.given_level() }
-  }
-
-  if shared_value(samples) is some(value) { return Model { baseline: value } }
-  (scaled, exponent) = normalize(samples)
-  Model { baseline: baseline_of<T>(mean(scaled), exponent) }
-}
-
-// The root mean square of what's left unexplained in the samples from this one on.
-fn Model.error<T: Scalar>(self, samples: [T], interval: F64, from: Size = 0) -> F64 {
-  require from <= samples.size
-
-  root_mean_square(List.filled_by(samples.size - from, k => {
-    samples[from + k] - T.from_complex(sum_after(@baseline, @tones, F64(from + k), interval))
-  }))
-}
-
-fn find_model<T: Scalar>(samples: [T], interval: F64, options: Options) -> Model fails Problem {
-  spec is_finite = samples.all(x => x.to_complex().is_finite())
-
-  claim succeeds or fails :out_of_range or fails :no_convergence
-  claim if succeeds and T.is_real() and interval > 0.0 {
-    real_pole_count(result.tones, interval)
-      <= min((samples.size - estimated_count(result.baseline, options)) / 2, options.max_poles)
-  }
-
-  claim if succeeds {
-    2 * result.tones.size + estimated_count(result.baseline, options) <= samples.size
-      and result.tones.size <= options.max_poles
-      and has_no_repeats(result.tones)
-  }
-
-  claim if succeeds and is_finite and samples.size > 0 {
-    is_baseline_for<T>(result.baseline, options)
-  }
-
-  claim if succeeds and T.is_real() and interval > 0.0 {
-    result.tones.all(tone => tone.frequency >= 0.0)
-  }
-
-  claim if succeeds
-      and not result.has_more
-      and Model.empty(samples, options.baseline) returns plain {
-    not (result.error(samples, interval) > plain.error(samples, interval))
-  }
-
-  empty = Model.empty(samples, options.baseline)
-  if options.baseline is :estimated and shared_value(samples) is not none { return empty }
-  if samples.all(x => x.to_complex().is_zero()) { return empty }
-
-  // The solver squares the samples, which could overflow or underflow at their own scale.
-  (scaled, exponent) = normalize_with(samples, options.baseline)
-  offset = options.baseline.offset(exponent)
-  found = find_poles(samples, scaled, exponent, offset, options) catch _ { fail :no_convergence }
-  fit = modes.fit(modes.of_poles<T>(found.poles, samples.size), scaled, found.tilt, offset)
-  most_error = empty.error(samples, interval)
-  if Model.of(fit, samples, interval, options, most_error) is some(model) { return model }
-
-  // Matching a jump or a spike can take amplitudes that cancel by more than a float can hold. The
-  // other tones may still be right, unless they're all too faint to tell from that error.
-  rest = offset.removed_from(scaled)
-  sound = limit.uncanceled(fit.components, rest)
-  if sound.all(one => one.strength < linear.length(rest) / 10.0) { return empty }
-  Model.of(Fit { ..fit, components: sound }, samples, interval, options, most_error) else empty
-}
-
-// Puts a fit of the normalized samples in the user's units, and keeps it to `max_poles`. It's none
-// if the whole fit's error is over `most_error`.
-fn Model.of<T: Scalar>(
-  fit: Fit,
-  samples: [T],
-  interval: F64,
-  options: Options,
-  most_error: F64,
-) -> Model? fails Problem {
-  spec is_real = interval > 0.0 and fit.components.all(one => one.mode.is_real())
-
-  claim succeeds or fails :out_of_range
-  claim if succeeds and result is some(found) and not found.has_more {
-    not (found.error(samples, interval) > most_error)
-  }
-
-  claim if succeeds and result is some(found) {
-    found.tones.size <= min(fit.components.size, options.max_poles)
-      and has_no_repeats(found.tones)
-      and is_baseline_for<T>(found.baseline, options)
-  }
-
-  claim if succeeds and result is some(found) and is_real {
-    found.tones.all(tone => tone.frequency >= 0.0)
-      and real_pole_count(found.tones, interval) <= min(
-        fit.components.size + fit.components.count(one => one.mode.is_pair),
-        options.max_poles,
-      )
-  }
-
-  (scaled, exponent) = normalize_with(samples, options.baseline)
-  given = options.baseline.given_level()
-
-  // The rounding of a given baseline looks like an error in it. A tone that's fitted to that can
-  // overshoot it by up to a half.
-  var components = copy fit.components
-  if given is some(level) and options.noise is none {
-    height = 1.5 * given_level.resting_error(samples, level).ldexp(-exponent)
-    components.retain(one => not one.is_drift_under(height, samples.size))
-  }
-
-  prove components.count(one => one.mode.is_pair) <= fit.components.count(one => one.mode.is_pair)
-
-  // The level is fixed by now, so the tones that the limit drops can't pull it.
-  kept = limit.cut(components, Offset.known(fit.level).removed_from(scaled), options.max_poles)
-  model = Model {
-    baseline: if options.baseline is :estimated {
-      baseline_of<T>(fit.level, exponent)
-    } else {
-      given
-    },
-    tones: tones_of(kept, interval, exponent),
-    has_more: kept.size < components.size,
-  }
-
-  // The dropped tones count in the error, or the limit could choose another fit and its baseline.
-  // But one that's too large for a float mustn't fail the call.
-  var whole = copy model
-  if model.has_more {
-    whole.tones = tones_of(components, interval, exponent) catch _ { return model }
-  }
-
-  if whole.error(samples, interval) > most_error { none } else { model }
-}
-
-// Divides the samples by a power of two that suits a given baseline too, and returns its exponent.
-fn normalize_with<T: Scalar>(samples: [T], baseline: Baseline) -> (List<T>, Int) {
-  normalize(samples, at_least: largest_part([baseline.given_level() else Complex(0.0)]))
-}
-
-// It's none if the samples differ, or if there are none.
-fn shared_value<T: Scalar>(samples: [T]) -> Complex? {
-  first = (try samples.first()).to_complex()
-  if samples[1..].all(x => x.to_complex() == first) { first } else { none }
-}
-
-// Puts a level in the user's units. Its samples had been divided by 2^exponent.
-fn baseline_of<T: Scalar>(level: Complex, exponent: Int) -> Complex fails Problem {
-  baseline = T.from_complex(level.ldexp(exponent)).to_complex()
-  if not baseline.is_finite() { fail :out_of_range }
-  baseline
-}
-
-// The scaled samples were divided by 2^exponent, so only the others still have their digits.
-fn find_poles<T: Scalar>(
-  samples: [T],
-  scaled: [T],
-  exponent: Int,
-  offset: Offset,
-  options: Options,
-) -> Found {
-  require samples.size > offset.unknown_count(),
-    scaled.size == samples.size,
-    -1100 <= exponent <= 1100
-
-  claim if succeeds {
-    2 * result.poles.size + offset.unknown_count() <= scaled.size
-  }
-
-  if options.noise is some(given) {
-    deviation = given.ldexp(-exponent)
-    steps = Steps.allowed_by(scaled, deviation)
-    return poles.find(scaled, :known(deviation), options.max_poles, offset, steps)
-  }
-
-  // Every sign of rounding is read from these, so that a stray count can mislead none of them.
-  readings = strays.removed_from(scaled)
-  if digits.steps(strays.removed_from(samples)) is some(steps) {
-    tilting.find(readings, steps.map(step => step.ldexp(-exponent)), options.max_poles, offset)
-  } else {
-    steps = Steps.shown_by(readings)
-    poles.find(
-      readings,
-      :unknown(rounding.clues(readings, steps, offset)),
-      options.max_poles,
-      offset,
-      steps,
-    )
-  }
-}
-
-fn tones_of(components: [Component], interval: F64, exponent: Int) -> List<Tone> fails Problem {
-  spec is_real = interval > 0.0 and components.all(one => one.mode.is_real())
-
-  claim succeeds or fails :out_of_range
-  claim if succeeds { result.size == components.size and has_no_repeats(result) }
-  claim if succeeds and is_real {
-    result.all(tone => tone.frequency >= 0.0)
-      and result.count(tone => oscillates(tone, interval))
-        <= components.count(one => one.mode.is_pair)
-  }
-
-  var tones = List<Tone>()
-  for k, component in components {
-    invariant if is_real {
-      tones.all(tone => tone.frequency >= 0.0)
-        and tones.count(tone => oscillates(tone, interval))
-          <= components[..k].count(one => one.mode.is_pair)
-    }
-
-    tone = Tone.of(component, interval, exponent)
-
-    // Repeated modes were split, so this takes an interval so long that the rates underflow.
-    if tones.any(other => other.has_rates_of(tone)) { fail :out_of_range }
-    tones.push(tone)
-  }
-
-  tones
-}
-
-fn Tone.has_rates_of(self, other: Tone) -> Bool {
-  @frequency == other.frequency and @decay_rate == other.decay_rate
-}
-
-// Puts a component in the user's units. Its samples had been divided by 2^exponent.
-fn Tone.of(component: Component, interval: F64, exponent: Int) -> Tone fails Problem {
-  claim if succeeds and interval > 0.0 and component.mode.is_real() {
-    result.frequency >= 0.0 and (component.mode.is_pair or not oscillates(result, interval))
-  }
-
-  frequency = component.mode.turn / tau / interval
-  decay_rate = 0.0 - component.mode.growth / interval  // A plain minus would give -0 if steady.
-  amplitude = (component.log_amplitude + F64(exponent) * F64(2).ln()).exp()
-  phase = component.phase
-  if not (frequency.is_finite() and decay_rate.is_finite()) { fail :out_of_range }
-  if not (amplitude.is_finite() and phase.is_finite()) { fail :out_of_range }
-
-  Tone { frequency, decay_rate, amplitude, phase, is_growing: decay_rate < 0.0 }
-}
-
 // The claims above are written in these terms.
 
 spec fn is_valid_request(sample_count: Int, interval: F64, options: Options) -> Bool {
@@ -632,14 +321,6 @@ spec fn has_chosen_baseline(analysis: Analysis, sample_count: Int, options: Opti
     :given_complex(level) => analysis.baseline is some(found) and identical(found, level)
     :estimated => (analysis.baseline is none) == (fitted_end(sample_count, options) == 0)
   }
-}
-
-spec fn is_baseline_for<T: Scalar>(baseline: Complex?, options: Options) -> Bool {
-  if options.baseline is not :estimated {
-    return identical(baseline, options.baseline.given_level())
-  }
-
-  baseline is some(level) and is_valid_level<T>(level)
 }
 
 // How many baselines were estimated.
