@@ -18,12 +18,10 @@ import ./pencil/given_level
 import ./pencil/limit
 import ./pencil/modes { Component, Fit, Mode }
 import ./pencil/offset { Offset }
-import ./pencil/poles { Found }
-import ./pencil/rounding
-import ./pencil/steps { Steps }
+import ./pencil/poles
+import ./pencil/search { Precision }
 import ./pencil/strays
 import ./pencil/strike
-import ./pencil/tilting
 
 pub type Complex = complex.Complex
 

@@ -2,6 +2,10 @@
 
 part of tones
 
+// A tone that's this many times weaker than the signal can't be told from the error that tones
+// which cancel leave behind.
+const faint_ratio = 10.0
+
 // What the fitted samples decide.
 data Model { baseline: Complex?, tones: List<Tone> = [], has_more: Bool = false }
 
@@ -58,129 +62,122 @@ fn find_model<T: Scalar>(samples: [T], interval: F64, options: Options) -> Model
   if options.baseline is :estimated and shared_value(samples) is not none { return empty }
   if samples.all(x => x.to_complex().is_zero()) { return empty }
 
-  // The solver squares the samples, which could overflow or underflow at their own scale.
-  (scaled, exponent) = normalize_with(samples, options.baseline)
-  offset = options.baseline.offset(exponent)
-  found = find_poles(samples, scaled, exponent, offset, options) catch _ { fail :no_convergence }
-  fit = modes.fit(modes.of_poles<T>(found.poles, samples.size), scaled, found.tilt, offset)
+  scaled = Scaled.of(samples, options.baseline)
+  fit = find_fit(scaled, precision_of(samples, options.noise, scaled.exponent), options.max_poles)
+  drift = drift_height(samples, options, scaled.exponent)
   most_error = empty.error(samples, interval)
-  if Model.of(fit, samples, interval, options, most_error) is some(model) { return model }
+
+  whole = fit.without_drift_under(drift, samples.size)
+  model = Model.of(whole, scaled, interval, options)
+  if not model.fits_worse(whole, samples, scaled.exponent, interval, most_error) { return model }
 
   // Matching a jump or a spike can take amplitudes that cancel by more than a float can hold. The
-  // other tones may still be right, unless they're all too faint to tell from that error.
-  rest = offset.removed_from(scaled)
-  sound = limit.uncanceled(fit.components, rest)
-  if sound.all(one => one.strength < linear.length(rest) / 10.0) { return empty }
-  Model.of(Fit { ..fit, components: sound }, samples, interval, options, most_error) else empty
+  // other tones may still be right.
+  sound =
+    (without_canceling(fit, scaled) else return empty).without_drift_under(drift, samples.size)
+  second = Model.of(sound, scaled, interval, options)
+  if second.fits_worse(sound, samples, scaled.exponent, interval, most_error) {
+    empty
+  } else {
+    second
+  }
 }
 
-// Puts a fit of the normalized samples in the user's units, and keeps it to `max_poles`. It's none
-// if the whole fit's error is over `most_error`.
-fn Model.of<T: Scalar>(
-  fit: Fit,
-  samples: [T],
-  interval: F64,
-  options: Options,
-  most_error: F64,
-) -> Model? fails Problem {
+// Finds the poles, and fits their sizes and phases to all of the samples, including any strays.
+fn find_fit<T: Scalar>(scaled: Scaled<T>, precision: Precision, max_poles: Size) -> Fit
+    fails Problem {
+  spec unknowns = scaled.offset.unknown_count()
+
+  require scaled.samples.size > scaled.offset.unknown_count()
+  proved require precision.suits(scaled.samples.size)
+
+  claim succeeds or fails :no_convergence
+  claim if succeeds {
+    2 * limit.pole_count(result.components) + unknowns <= scaled.samples.size
+  }
+
+  claim if succeeds and T.is_real() { result.components.all(one => one.mode.is_real()) }
+
+  Scaled { samples, offset, .. } = scaled
+  found = search.find(samples, precision, max_poles, offset) catch _ { fail :no_convergence }
+  modes.fit(modes.of_poles<T>(found.poles, samples.size), samples, found.tilt, offset)
+}
+
+// The rounding of a given baseline looks like an error in it. Returns the height that a tone which
+// is fitted to that stays under, divided by 2^exponent. It can overshoot the error by up to a half.
+fn drift_height<T: Scalar>(samples: [T], options: Options, exponent: Exponent) -> F64 {
+  level = options.baseline.given_level() else return 0.0
+  if options.noise is not none { return 0.0 }
+  1.5 * given_level.resting_error(samples, level).ldexp(-exponent)
+}
+
+// Leaves out the components that cancel. It's none if all the others are faint.
+fn without_canceling<T: Scalar>(fit: Fit, scaled: Scaled<T>) -> Fit? {
+  signal = scaled.offset.removed_from(scaled.samples)
+  components = limit.uncanceled(fit.components, signal)
+  if components.all(one => one.strength < linear.length(signal) / faint_ratio) { return none }
+  Fit { ..fit, components }
+}
+
+// Returns as much of a fit as `max_poles` allows, in the user's units.
+fn Model.of<T: Scalar>(fit: Fit, scaled: Scaled<T>, interval: F64, options: Options) -> Model
+    fails Problem {
   spec is_real = interval > 0.0 and fit.components.all(one => one.mode.is_real())
 
   claim succeeds or fails :out_of_range
-  claim if succeeds and result is some(found) and not found.has_more {
-    not (found.error(samples, interval) > most_error)
+  claim if succeeds {
+    result.tones.size <= min(fit.components.size, options.max_poles)
+      and has_no_repeats(result.tones)
+      and is_baseline_for<T>(result.baseline, options)
   }
 
-  claim if succeeds and result is some(found) {
-    found.tones.size <= min(fit.components.size, options.max_poles)
-      and has_no_repeats(found.tones)
-      and is_baseline_for<T>(found.baseline, options)
+  claim if succeeds and is_real {
+    result.tones.all(tone => tone.frequency >= 0.0)
+      and real_pole_count(result.tones, interval)
+        <= min(limit.pole_count(fit.components), options.max_poles)
   }
-
-  claim if succeeds and result is some(found) and is_real {
-    found.tones.all(tone => tone.frequency >= 0.0)
-      and real_pole_count(found.tones, interval) <= min(
-        fit.components.size + fit.components.count(one => one.mode.is_pair),
-        options.max_poles,
-      )
-  }
-
-  (scaled, exponent) = normalize_with(samples, options.baseline)
-  given = options.baseline.given_level()
-
-  // The rounding of a given baseline looks like an error in it. A tone that's fitted to that can
-  // overshoot it by up to a half.
-  var components = copy fit.components
-  if given is some(level) and options.noise is none {
-    height = 1.5 * given_level.resting_error(samples, level).ldexp(-exponent)
-    components.retain(one => not one.is_drift_under(height, samples.size))
-  }
-
-  prove components.count(one => one.mode.is_pair) <= fit.components.count(one => one.mode.is_pair)
 
   // The level is fixed by now, so the tones that the limit drops can't pull it.
-  kept = limit.cut(components, Offset.known(fit.level).removed_from(scaled), options.max_poles)
-  model = Model {
+  kept = limit.cut(
+    fit.components,
+    Offset.known(fit.level).removed_from(scaled.samples),
+    options.max_poles,
+  )
+  Model {
     baseline: if options.baseline is :estimated {
-      baseline_of<T>(fit.level, exponent)
+      baseline_of<T>(fit.level, scaled.exponent)
     } else {
-      given
+      options.baseline.given_level()
     },
-    tones: tones_of(kept, interval, exponent),
-    has_more: kept.size < components.size,
+    tones: tones_of(kept, interval, scaled.exponent),
+    has_more: kept.size < fit.components.size,
   }
+}
+
+// Whether the error is over `most_error`, with all the tones of the fit that the model was made
+// from.
+fn Model.fits_worse<T: Scalar>(
+  self,
+  fit: Fit,
+  samples: [T],
+  exponent: Int,
+  interval: F64,
+  most_error: F64,
+) -> Bool {
+  claim if not @has_more { result == (@error(samples, interval) > most_error) }
+
+  if not @has_more { return @error(samples, interval) > most_error }
 
   // The dropped tones count in the error, or the limit could choose another fit and its baseline.
   // But one that's too large for a float mustn't fail the call.
-  var whole = copy model
-  if model.has_more {
-    whole.tones = tones_of(components, interval, exponent) catch _ { return model }
-  }
-
-  if whole.error(samples, interval) > most_error { none } else { model }
+  tones = tones_of(fit.components, interval, exponent) catch _ { return false }
+  Model { baseline: @baseline, tones }.error(samples, interval) > most_error
 }
 
 // It's none if the samples differ, or if there are none.
 fn shared_value<T: Scalar>(samples: [T]) -> Complex? {
   first = (try samples.first()).to_complex()
   if samples[1..].all(x => x.to_complex() == first) { first } else { none }
-}
-
-// The scaled samples were divided by 2^exponent, so only the others still have their digits.
-fn find_poles<T: Scalar>(
-  samples: [T],
-  scaled: [T],
-  exponent: Int,
-  offset: Offset,
-  options: Options,
-) -> Found {
-  require samples.size > offset.unknown_count(),
-    scaled.size == samples.size,
-    -1100 <= exponent <= 1100
-
-  claim if succeeds {
-    2 * result.poles.size + offset.unknown_count() <= scaled.size
-  }
-
-  if options.noise is some(given) {
-    deviation = given.ldexp(-exponent)
-    steps = Steps.allowed_by(scaled, deviation)
-    return poles.find(scaled, :known(deviation), options.max_poles, offset, steps)
-  }
-
-  // Every sign of rounding is read from these, so that a stray count can mislead none of them.
-  readings = strays.removed_from(scaled)
-  if digits.steps(strays.removed_from(samples)) is some(steps) {
-    tilting.find(readings, steps.map(step => step.ldexp(-exponent)), options.max_poles, offset)
-  } else {
-    steps = Steps.shown_by(readings)
-    poles.find(
-      readings,
-      :unknown(rounding.clues(readings, steps, offset)),
-      options.max_poles,
-      offset,
-      steps,
-    )
-  }
 }
 
 spec fn is_baseline_for<T: Scalar>(baseline: Complex?, options: Options) -> Bool {

@@ -34,9 +34,8 @@ fn analyze_any<T: Scalar>(samples: [T], interval: F64, options: Options) -> Anal
 fn find_start<T: Scalar>(samples: [T], options: Options) -> Size {
   if not options.start_at_strike { return 0 }
 
-  // A distance or a sum could overflow at the samples' own scale.
-  (scaled, exponent) = normalize_with(samples, options.baseline)
-  strike.find(scaled, options.baseline.offset(exponent))
+  scaled = Scaled.of(samples, options.baseline)
+  strike.find(scaled.samples, scaled.offset)
 }
 
 fn fit_and_check<T: Scalar>(

@@ -3,17 +3,35 @@
 
 part of tones
 
-// Divides the samples by a power of two that suits a given baseline too, and returns its exponent.
-fn normalize_with<T: Scalar>(samples: [T], baseline: Baseline) -> (List<T>, Int) {
-  normalize(samples, at_least: largest_part([baseline.given_level() else Complex(0.0)]))
+// A float's exponent is well inside this range.
+type Exponent = Int where -1100 <= it <= 1100
+
+// Samples and their baseline, divided by 2^exponent to bring the largest near 1. At their own
+// scale, a square or a distance could overflow or underflow.
+data Scaled<T: Scalar> { samples: List<T>, offset: Offset, exponent: Exponent }
+
+fn Scaled.of(samples: [T], baseline: Baseline) -> Scaled<T> {
+  (scaled, exponent) =
+    normalize(samples, at_least: largest_part([baseline.given_level() else Complex(0.0)]))
+  Scaled { samples: scaled, offset: baseline.offset(exponent), exponent }
 }
 
 // The baseline in samples that have been divided by 2^exponent.
-fn Baseline.offset(self, exponent: Int) -> Offset {
-  require -1100 <= exponent <= 1100
-
+fn Baseline.offset(self, exponent: Exponent) -> Offset {
   if self is :estimated { return :unknown(0.0) }
   if @given_level() is some(level) { :known(level.ldexp(-exponent)) } else { :absent }
+}
+
+// What's known of the samples' errors, once they're divided by 2^exponent.
+fn precision_of<T: Scalar>(samples: [T], noise: F64?, exponent: Exponent) -> Precision {
+  claim result.suits(samples.size)
+
+  if noise is some(deviation) { return :given_noise(deviation.ldexp(-exponent)) }
+
+  // Only the samples as they were passed have their digits. The search can't share this pass over
+  // the strays, since a tiny one can vanish in scaling, and a tall one's height can overflow here.
+  steps = digits.steps(strays.removed_from(samples)) else return :unknown
+  :digits(steps.map(step => step.ldexp(-exponent)))
 }
 
 // Puts a level in the user's units. Its samples had been divided by 2^exponent.

@@ -10,7 +10,7 @@ import ./modes { Component }
 // A component that's this many times as strong as the whole signal is being canceled by others.
 const canceled_above = 2.0
 
-fn pole_count(components: [Component]) -> Int {
+pub fn pole_count(components: [Component]) -> Int {
   components.size + components.count(one => one.mode.is_pair)
 }
 

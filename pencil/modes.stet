@@ -204,7 +204,7 @@ fn Mode.samples<T: Scalar>(self, weight: Complex, size: Size) -> List<T> {
 pub data Component { mode: Mode, log_amplitude: F64, phase: F64, strength: F64 }
 
 // Whether it makes less than half a cycle in a record of this size, and stays under the height.
-pub fn Component.is_drift_under(self, height: F64, size: Size) -> Bool {
+fn Component.is_drift_under(self, height: F64, size: Size) -> Bool {
   @mode.turn.abs() * F64(size) < pi and @log_amplitude + @mode.log_peak(size) < height.ln()
 }
 
@@ -214,6 +214,17 @@ pub data Fit {
 
   // The offset's level, or 0 if there's none.
   level: Complex,
+}
+
+pub fn Fit.without_drift_under(self, height: F64, size: Size) -> Fit {
+  claim result.components.size <= @components.size
+  claim result.components.count(one => one.mode.is_pair)
+    <= @components.count(one => one.mode.is_pair)
+  claim if @components.all(one => one.mode.is_real()) {
+    result.components.all(one => one.mode.is_real())
+  }
+
+  Fit { ..self, components: @components.filter(one => not one.is_drift_under(height, size)) }
 }
 
 // Fits all the modes and any unknown offset together by least squares, with sample n weighted by

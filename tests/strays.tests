@@ -1,7 +1,7 @@
 // A quiet converter gives a stray count now and then, long after the signal has come to rest.
 
 import tones { Baseline, Options, Tone, analyze, analyze_complex }
-import /test/signals { Wave, are_close, complex_samples, map_parts, real_samples }
+import /test/signals { Wave, are_close, complex_samples, map_parts, real_readings, real_samples }
 
 const modes = [
   Wave { frequency: 100.0, decay_rate: 50.0, amplitude: 100.0 },
@@ -61,4 +61,19 @@ test "a strike, a baseline and a stray work together" {
   expect analysis.start == 200 and analysis.check?.held_back == 420
   expect analysis.baseline is some(level) and level.re.is_near(512.0, 0.01)
   expect are_close(analysis.tones, modes)
+}
+
+test "a stray that's too small to survive scaling doesn't hide the readings' digits" {
+  wave = Wave { decay_rate: 0.1, amplitude: 5e300 }
+  var readings = real_readings([wave], 100, 1.0, 3) + List.filled(60, 0.0)
+  readings[130] = 1e-30 / 3.0
+  expect are_close(analyze(readings, 1.0).tones, [wave])
+}
+
+test "a spike isn't taken for a stray, even if its height is too large for a float" {
+  var samples = real_samples([Wave {}, Wave { decay_rate: 1.0, amplitude: 0.7 }], 100, 1.0)
+  samples[80] = -1.0
+  options = Options { baseline: :estimated }
+  huge = analyze(samples.map(x => x.ldexp(1023)), 1.0, options).tones
+  expect huge.size > 1 and rates_of(huge) == rates_of(analyze(samples, 1.0, options).tones)
 }
