@@ -2,8 +2,8 @@
 
 part of tones
 
-// A tone that's this many times weaker than the signal can't be told from the error that tones
-// which cancel leave behind.
+// Tones that cancel leave an error behind, and a tone that's this many times weaker than the signal
+// can't be told from it.
 const faint_ratio = 10.0
 
 // What the fitted samples decide.
@@ -73,8 +73,8 @@ fn find_model<T: Scalar>(samples: [T], interval: F64, options: Options) -> Model
 
   // Matching a jump or a spike can take amplitudes that cancel by more than a float can hold. The
   // other tones may still be right.
-  sound =
-    (without_canceling(fit, scaled) else return empty).without_drift_under(drift, samples.size)
+  uncanceled = without_canceling(fit, scaled) else return empty
+  sound = uncanceled.without_drift_under(drift, samples.size)
   second = Model.of(sound, scaled, interval, options)
   if second.fits_worse(sound, samples, scaled.exponent, interval, most_error) {
     empty
@@ -103,8 +103,9 @@ fn find_fit<T: Scalar>(scaled: Scaled<T>, precision: Precision, max_poles: Size)
   modes.fit(modes.of_poles<T>(found.poles, samples.size), samples, found.tilt, offset)
 }
 
-// The rounding of a given baseline looks like an error in it. Returns the height that a tone which
-// is fitted to that stays under, divided by 2^exponent. It can overshoot the error by up to a half.
+// The rounding of a given baseline looks like an error in it, and a slow tone that's fitted to that
+// can overshoot it by up to a half. Returns that height, divided by 2^exponent, or 0 if there's
+// none.
 fn drift_height<T: Scalar>(samples: [T], options: Options, exponent: Exponent) -> F64 {
   level = options.baseline.given_level() else return 0.0
   if options.noise is not none { return 0.0 }

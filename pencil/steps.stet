@@ -63,8 +63,8 @@ pub fn Steps.of_each(self, sample_count: Size) -> List<F64> {
   written.map(step => if step == 0.0 { fixed } else { fixed + (step - finest) })
 }
 
-// The same, but 0 for a reading that has no digits. That's one of 0, which doesn't show how
-// coarsely its part of the record was written.
+// The same, but 0 for a reading of 0. That has no digits, so it doesn't show how coarsely its part
+// of the record was written.
 pub fn Steps.of_written(self, sample_count: Size) -> List<F64> {
   proved require @suits(sample_count)
 
